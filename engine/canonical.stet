@@ -1,0 +1,53 @@
+// One standard way to list each icon.
+//
+// Planning starts from this form, so nothing in it, not even a tie or a rounding error, can depend
+// on the direction or first point of a ring, or on the order of pieces and holes.
+import ./geometry { signed_area }
+import ./shapes { Icon, Piece, Point, Ring }
+
+// In the result, outlines have a positive area and holes a negative one, and no point is listed
+// twice in a row.
+pub fn canonical(icon: Icon) -> Icon {
+  pieces = icon.pieces.map(canonical_piece)
+  Icon { pieces: pieces.sorted_by(piece => piece.rings().map(sort_key)) }
+}
+
+pub fn canonical_piece(piece: Piece) -> Piece {
+  holes = piece.holes.map(hole => canonical_ring(hole).reversed())
+  Piece { outline: canonical_ring(piece.outline), holes: holes.sorted_by(sort_key) }
+}
+
+fn canonical_ring(ring: Ring) -> Ring {
+  var points = copy ring
+  points.dedup()
+  if points.size > 1 and points[0] == points[points.size - 1] { _ = points.pop() }
+
+  // The area is measured last, since the sign of one that's close to 0 depends on the listing.
+  forward = least_rotation(points)
+  backward = least_rotation(points.reversed())
+  least = if sort_key(backward) < sort_key(forward) { backward } else { forward }
+  if signed_area(least) < 0.0 { least.reversed() } else { least }
+}
+
+// Returns the ring, starting from whichever point makes it sort first.
+fn least_rotation(ring: [Point]) -> Ring {
+  var best = 0
+  for start in 1..ring.size {
+    if sorts_before(ring, start, best) { best = start }
+  }
+
+  ring[best..] + ring[..best]
+}
+
+// Compares the listings of a ring that begin at two of its points.
+fn sorts_before(ring: [Point], first: Size, second: Size) -> Bool {
+  for step in 0..ring.size {
+    a = ring[(first + step) % ring.size]
+    b = ring[(second + step) % ring.size]
+    if a != b { return (a.x, a.y) < (b.x, b.y) }
+  }
+
+  false
+}
+
+fn sort_key(ring: Ring) -> List<(F64, F64)> { ring.map(point => (point.x, point.y)) }

@@ -1,0 +1,57 @@
+// Shapes for the other tests to use.
+import math { tau }
+import random
+import ./shapes { Icon, Piece, Point, Ring, ring }
+
+pub fn box(left: F64, top: F64, right: F64, bottom: F64) -> Ring {
+  ring([(left, top), (right, top), (right, bottom), (left, bottom)])
+}
+
+// A regular polygon, or a star if `dent` is less than 1.
+pub fn round(x: F64, y: F64, radius: F64, corners: Size, dent: F64 = 1.0) -> Ring {
+  List.filled_by(corners, i => {
+    angle = tau * F64(i) / F64(corners)
+    reach = if i % 2 == 1 { radius * dent } else { radius }
+    Point { x: x + reach * angle.cos(), y: y + reach * angle.sin() }
+  })
+}
+
+pub fn solid(outlines: [Ring]) -> Icon {
+  Icon { pieces: outlines.map(outline => Piece { outline }) }
+}
+
+// A random ring on a small grid. These often repeat points, cross themselves, have no area and tie.
+pub fn scribble(edit rng: random.Rng) -> Ring {
+  List.filled_by(3 + rng.below(5), _ => {
+    Point { x: F64(rng.below(7)) * 4.0, y: F64(rng.below(7)) * 4.0 }
+  })
+}
+
+// A random icon of up to four scribbles, each with up to two more as its holes.
+pub fn doodle(edit rng: random.Rng) -> Icon {
+  pieces = List.filled_by(rng.below(5), _ => {
+    outline = scribble(edit rng)
+    Piece { outline, holes: List.filled_by(rng.below(3), _ => scribble(edit rng)) }
+  })
+
+  Icon { pieces }
+}
+
+// Returns the same icon, with its rings reversed and rotated, and its lists shuffled, at random.
+pub fn relisted(icon: Icon, edit rng: random.Rng) -> Icon {
+  var pieces = copy icon.pieces
+  for edit piece in pieces {
+    relist(edit piece.outline, edit rng)
+    for edit hole in piece.holes { relist(edit hole, edit rng) }
+    rng.shuffle(edit piece.holes)
+  }
+
+  rng.shuffle(edit pieces)
+  Icon { pieces }
+}
+
+fn relist(edit points: Ring, edit rng: random.Rng) {
+  start = rng.below(points.size)
+  points = points[start..] + points[..start]
+  if rng.below(2) == 0 { points.reverse() }
+}
