@@ -33,16 +33,19 @@ pub fn signed_area(ring: [Point]) -> F64 {
   doubled / 2.0
 }
 
-// Returns the point of the edge from `start` to `end` that's nearest to `point`.
-pub fn nearest_on_edge(point: Point, start: Point, end: Point) -> Point {
+// Returns how far along an edge its nearest point to `point` is, from 0 at `start` to 1 at `end`.
+pub fn fraction_along(point: Point, start: Point, end: Point) -> F64 {
   edge = end - start
   along = (point - start).dot(edge)
   length_squared = edge.length_squared()
-  if along <= 0.0 { return start }
-  if along >= length_squared { return end }
-  start + edge * (along / length_squared)
+  if along <= 0.0 { 0.0 } else if along >= length_squared { 1.0 } else { along / length_squared }
+}
+
+// Returns the point that's a fraction of the way along an edge. Unlike `mix`, it's exact at 1.
+pub fn on_edge(start: Point, end: Point, fraction: F64) -> Point {
+  if fraction == 1.0 { end } else { start.mix(end, fraction) }
 }
 
 pub fn distance_to_edge(point: Point, start: Point, end: Point) -> F64 {
-  (nearest_on_edge(point, start, end) - point).length()
+  (start.mix(end, fraction_along(point, start, end)) - point).length()
 }

@@ -7,7 +7,8 @@ expect signed_area(ring([(1.0, 4.0), (5.0, 1.0), (1.0, 1.0)])) == -6.0
 
 test "the nearest point of an edge is beside the point, or at one end" {
   (x, nearest_x) = each((-3.0, 0.0), (1.0, 1.0), (9.0, 4.0))
-  expect nearest_on_edge(point(x, 2.0), point(0.0, 0.0), point(4.0, 0.0)) == point(nearest_x, 0.0)
+  (start, end) = (point(0.0, 0.0), point(4.0, 0.0))
+  expect on_edge(start, end, fraction_along(point(x, 2.0), start, end)) == point(nearest_x, 0.0)
 }
 
 expect distance_to_edge(point(4.0, 5.0), point(1.0, 1.0), point(1.0, 1.0)) == 5.0

@@ -1,0 +1,158 @@
+// Decides which point of one ring travels to which point of another.
+//
+// Imagine walking around both rings at once, with a finger on an edge of each. A step passes a
+// corner of one ring, which is then paired with the nearest point on the other's edge, or a corner
+// of both, which are paired with each other. So every corner is kept, and the corners stay in
+// order. Points that land on one edge may double back along it, which flattens an overhang without
+// making it cross itself.
+//
+// The walk with the least travel is a shortest path through a grid that has a row for each edge of
+// one ring and a column for each edge of the other.
+import ./geometry { Bounds, distance_to_edge, fraction_along, on_edge }
+import ./shapes { Point, Ring }
+
+// The straight line that one point moves along.
+pub data Track { from: Point, to: Point }
+
+// Pairs up two rings that run in the same direction. Travel is measured with the rings laid over
+// each other at the same size, since moving or growing a whole ring can't twist it.
+pub fn align(from: Ring, to: Ring) -> List<Track> {
+  require not from.is_empty(), not to.is_empty()
+
+  // A path is found for each column, so the smaller ring supplies the columns.
+  if from.size >= to.size { return align_larger(from, to) }
+  align_larger(to, from).map(track => Track { from: track.to, to: track.from })
+}
+
+fn align_larger(from: Ring, to: Ring) -> List<Track> {
+  grid = Grid { rows: normalized_laps(from, 1), columns: normalized_laps(to, 2) }
+  walk = grid.shortest_walk()
+  var tracks = List<Track>()
+  for row, span in walk.spans {
+    (start, end) = (from[row % from.size], from[(row + 1) % from.size])
+    for column in span.first..span.last {
+      corner = grid.columns[column + 1]
+      along = fraction_along(corner, grid.rows[row], grid.rows[row + 1])
+      tracks.push(Track { from: on_edge(start, end, along), to: to[(column + 1) % to.size] })
+    }
+
+    next = walk.spans.get(row + 1) else break
+    (left, right) = (to[span.last % to.size], to[(span.last + 1) % to.size])
+    along = if next.first > span.last {
+      1.0
+    } else {
+      fraction_along(grid.rows[row + 1], grid.columns[span.last], grid.columns[span.last + 1])
+    }
+
+    tracks.push(Track { from: end, to: on_edge(left, right, along) })
+  }
+
+  tracks
+}
+
+// Returns the normalized ring, repeated `laps` times, and then the edge that begins the next lap.
+fn normalized_laps(ring: Ring, laps: Size) -> List<Point> {
+  bounds = Bounds.of(ring)
+  List.filled_by(ring.size * laps + 2, i => bounds.normalize(ring[i % ring.size]))
+}
+
+// Edge i of a ring runs from its point i to its point i + 1. The columns go around twice, so that a
+// walk from any of them is a path down and to the right.
+data Grid { rows: List<Point>, columns: List<Point> }
+
+// The columns that a walk visits in one row, including both ends.
+data Span { first: Int, last: Int }
+
+// A walk has a span for each row, and one more for its return to the first row.
+data Walk { spans: List<Span>, travel: F64 }
+
+// Each point adds this to a walk's travel, so that a tie or a rounding error never adds a point.
+const point_cost = 1e-12
+
+type Step = down | right | diagonal
+
+fn Grid.row_count(self) -> Int { @rows.size - 2 }
+
+fn Grid.column_count(self) -> Int { (@columns.size - 2) / 2 }
+
+fn Grid.shortest_walk(self) -> Walk {
+  lap = @column_count()
+  first = @walk_from(0, List.filled(@row_count() + 1, Span { first: 0, last: lap }))
+  lap_later = first.spans.map(span => Span { first: span.first + lap, last: span.last + lap })
+  var best = copy first
+  @search_between(first.spans, lap_later, edit best)
+  best
+}
+
+// Tries each start between those of two shortest walks. Shortest walks needn't cross, so each one
+// that's found halves the part of the grid that the rest have to search (Maes's algorithm).
+fn Grid.search_between(self, left: [Span], right: [Span], edit best: Walk) {
+  if right[0].first - left[0].first < 2 { return }
+  start = (left[0].first + right[0].first) / 2
+  end = start + @column_count()
+  allowed = List.filled_by(left.size, row => {
+    Span { first: max(left[row].first, start), last: min(right[row].last, end) }
+  })
+
+  middle = @walk_from(start, allowed)
+  if middle.travel < best.travel { best = copy middle }
+  @search_between(left, middle.spans, edit best)
+  @search_between(middle.spans, right, edit best)
+}
+
+// Returns the shortest walk that begins at column `start`, goes once around both rings, and stays
+// in the allowed spans.
+fn Grid.walk_from(self, start: Int, allowed: [Span]) -> Walk {
+  // These hold the least travel to each allowed cell of the previous row, and of this one.
+  var above = List<F64>(), here = List<F64>()
+  var steps = List<Step>(), above_first = start
+  for row, span in allowed {
+    for column in span.first..=span.last {
+      var least = if row == 0 and column == start { 0.0 } else { F64.infinity() }
+      var step = Step.diagonal
+      if above.get(column - 1 - above_first) is some(before) {
+        least = before + (@rows[row] - @columns[column]).length()
+      }
+
+      if above.get(column - above_first) is some(before) and before < least {
+        travel = before + distance_to_edge(@rows[row], @columns[column], @columns[column + 1])
+        if travel < least {
+          least = travel
+          step = :down
+        }
+      }
+
+      if here.last() is some(before) and before < least {
+        travel = before + distance_to_edge(@columns[column], @rows[row], @rows[row + 1])
+        if travel < least {
+          least = travel
+          step = :right
+        }
+      }
+
+      here.push(least + point_cost)
+      steps.push(step)
+    }
+
+    swap(edit above, edit here)
+    here.clear()
+    above_first = span.first
+  }
+
+  Walk { spans: trace_back(allowed, steps), travel: above[above.size - 1] }
+}
+
+// Follows the steps backward from the last cell. `steps` has one for each allowed cell, row by row.
+fn trace_back(allowed: [Span], steps: [Step]) -> List<Span> {
+  var spans = copy allowed
+  var column = allowed[allowed.size - 1].last, row_start = steps.size
+  for row, span in reverse allowed {
+    row_start -= span.last - span.first + 1
+    last = column
+    while steps[row_start + column - span.first] == :right { column -= 1 }
+    spans[row] = Span { first: column, last }
+    if steps[row_start + column - span.first] == :diagonal { column -= 1 }
+  }
+
+  spans
+}
