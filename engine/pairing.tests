@@ -1,0 +1,48 @@
+import random
+import ./samples { box, scribble }
+
+fn square(x: F64, side: F64) -> Footprint {
+  Footprint.of(box(x - side / 2.0, -side / 2.0, x + side / 2.0, side / 2.0))
+}
+
+test "pieces of one size pair by position" {
+  many = [square(0.0, 2.0), square(10.0, 2.0), square(20.0, 2.0)]
+  expect partners(many, [square(19.0, 2.0), square(1.0, 2.0)]) == [some(1), none, some(0)]
+}
+
+test "a piece passes over a nearer one for one of its own size" {
+  expect partners([square(0.0, 1.0), square(3.0, 8.0)], [square(0.0, 8.0)]) == [none, some(0)]
+}
+
+test "the best pair is given up if that's better for the rest" {
+  many = [square(0.0, 1.0), square(5.0, 1.0)]
+  expect partners(many, [square(5.0, 1.0), square(10.0, 1.0)]) == [some(0), some(1)]
+}
+
+expect partners([square(0.0, 1.0)], []) == [none]
+
+// Tries every way to give each of `few` its own one of `many`.
+fn least_total(many: [Footprint], few: [Footprint]) -> F64 {
+  first = few.first() else return 0.0
+  var least = F64.infinity()
+  for i, chosen in many {
+    least = min(least, mismatch(chosen, first) + least_total(many[..i] + many[i + 1..], few[1..]))
+  }
+
+  least
+}
+
+test "no pairing has less mismatch" (seed: u64) {
+  var rng = random.new(seed)
+  few = List.filled_by(rng.below(5), _ => Footprint.of(scribble(edit rng)))
+  many = List.filled_by(few.size + rng.below(3), _ => Footprint.of(scribble(edit rng)))
+  var total = 0.0, used = List<Int>()
+  for i, partner in partners(many, few) {
+    at = partner else continue
+    total += mismatch(many[i], few[at])
+    used.push(at)
+  }
+
+  expect used.sorted() == List.filled_by(few.size, i => i)
+  expect total.is_near(least_total(many, few), 1e-5)
+}
