@@ -10,9 +10,7 @@
 // one ring and a column for each edge of the other.
 import ./geometry { Bounds, distance_to_edge, fraction_along, on_edge }
 import ./shapes { Point, Ring }
-
-// The straight line that one point moves along.
-pub data Track { from: Point, to: Point }
+import ./tween { Track }
 
 // Pairs up two rings that run in the same direction. Travel is measured with the rings laid over
 // each other at the same size, since moving or growing a whole ring can't twist it.
@@ -21,7 +19,7 @@ pub fn align(from: Ring, to: Ring) -> List<Track> {
 
   // A path is found for each column, so the smaller ring supplies the columns.
   if from.size >= to.size { return align_larger(from, to) }
-  align_larger(to, from).map(track => Track { from: track.to, to: track.from })
+  align_larger(to, from).map(track => track.reversed())
 }
 
 fn align_larger(from: Ring, to: Ring) -> List<Track> {

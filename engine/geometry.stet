@@ -1,5 +1,5 @@
 // Measurements of points and rings.
-import ./shapes { Point }
+import ./shapes { Piece, Point }
 
 // A box whose sides are parallel to the axes.
 pub data Bounds { low: Point, high: Point }
@@ -26,6 +26,19 @@ pub fn Bounds.normalize(self, point: Point) -> Point {
   if diagonal == 0.0 { Point.zero() } else { (point - @center()) / diagonal }
 }
 
+// Returns the point that's in the same place in another box as `point` is in this one.
+pub fn Bounds.carry(self, point: Point, other: Bounds) -> Point {
+  Point {
+    x: other.low.x + (other.high.x - other.low.x) * share(point.x, @low.x, @high.x),
+    y: other.low.y + (other.high.y - other.low.y) * share(point.y, @low.y, @high.y),
+  }
+}
+
+// Returns how far `value` is from `low` to `high`, stopping at either end.
+fn share(value: F64, low: F64, high: F64) -> F64 {
+  if value <= low { 0.0 } else if value >= high { 1.0 } else { (value - low) / (high - low) }
+}
+
 // Returns the area inside a ring, which is negative if it runs clockwise when y points up.
 pub fn signed_area(ring: [Point]) -> F64 {
   var doubled = 0.0
@@ -48,4 +61,45 @@ pub fn on_edge(start: Point, end: Point, fraction: F64) -> Point {
 
 pub fn distance_to_edge(point: Point, start: Point, end: Point) -> F64 {
   (start.mix(end, fraction_along(point, start, end)) - point).length()
+}
+
+// Returns where an edge crosses the vertical line at `x`. A point on the line counts as being to
+// its right, so that a ring always crosses an even number of times.
+pub fn crossing(start: Point, end: Point, x: F64) -> Point? {
+  if (start.x < x) == (end.x < x) { return none }
+  Point { x, y: on_edge(start, end, (x - start.x) / (end.x - start.x)).y }
+}
+
+// How many lines across a piece are tried, in looking for a point inside it.
+const sample_lines = 9
+
+// Returns a point that's well inside a piece's filled area, and near to `wanted`. If the piece has
+// no area, that's `wanted` itself.
+pub fn filled_point_near(piece: Piece, wanted: Point) -> Point {
+  bounds = Bounds.of(piece.outline)
+  lines = List.filled_by(sample_lines, i => {
+    bounds.low.mix(bounds.high, (F64(i) + 0.5) / F64(sample_lines)).x
+  })
+
+  var candidates = List<Point>()
+  for x in [wanted.x] + lines {
+    for span in crossing_heights(piece, x).chunks(2) {
+      margin = (span[1] - span[0]) / 4.0
+      candidates.push(Point { x, y: min(max(wanted.y, span[0] + margin), span[1] - margin) })
+    }
+  }
+
+  candidates.min_by(point => (point - wanted).length_squared()) else wanted
+}
+
+// Returns the y of each place where a piece's edges cross the vertical line at `x`, in order.
+fn crossing_heights(piece: Piece, x: F64) -> List<F64> {
+  var heights = List<F64>()
+  for ring in piece.rings() {
+    for i, start in ring {
+      if crossing(start, ring[(i + 1) % ring.size], x) is some(point) { heights.push(point.y) }
+    }
+  }
+
+  heights.sorted()
 }

@@ -20,6 +20,18 @@ pub fn solid(outlines: [Ring]) -> Icon {
   Icon { pieces: outlines.map(outline => Piece { outline }) }
 }
 
+pub fn play() -> Icon { solid([ring([(8.0, 5.0), (19.0, 12.0), (8.0, 19.0)])]) }
+
+pub fn pause() -> Icon {
+  solid([box(6.0, 5.0, 10.0, 19.0), box(14.0, 5.0, 18.0, 19.0)])
+}
+
+pub fn donut() -> Icon {
+  Icon {
+    pieces: [Piece { outline: round(12.0, 12.0, 9.0, 24), holes: [round(12.0, 12.0, 6.0, 16)] }],
+  }
+}
+
 // A random ring on a small grid. These often repeat points, cross themselves, have no area and tie.
 pub fn scribble(edit rng: random.Rng) -> Ring {
   List.filled_by(3 + rng.below(5), _ => {

@@ -1,0 +1,61 @@
+// Builds the movement from one icon to another.
+import ./align { align }
+import ./canonical { canonical }
+import ./geometry { Bounds, filled_point_near }
+import ./pairing { Footprint, partners }
+import ./shapes { Icon, Piece }
+import ./tween { MovingPiece, Track, Tween, shrink_piece, shrink_ring }
+
+// The result starts with exactly the filled area of `from`, and ends with that of `to`.
+pub fn blend(from: Icon, to: Icon) -> Tween {
+  // Growing is shrinking, played backward.
+  if from.pieces.size >= to.pieces.size {
+    reduce(canonical(from).pieces, canonical(to).pieces)
+  } else {
+    reduce(canonical(to).pieces, canonical(from).pieces).reversed()
+  }
+}
+
+// Turns many pieces into as many or fewer.
+fn reduce(many: [Piece], few: [Piece]) -> Tween {
+  var pieces = List<MovingPiece>()
+  for i, partner in partners(footprints(many), footprints(few)) {
+    pieces.push(
+      if partner is some(at) { blend_pieces(many[i], few[at]) } else { shrink_piece(many[i]) }
+    )
+  }
+
+  Tween { pieces }
+}
+
+fn footprints(pieces: [Piece]) -> List<Footprint> {
+  pieces.map(piece => Footprint.of(piece.outline))
+}
+
+fn blend_pieces(from: Piece, to: Piece) -> MovingPiece {
+  if from.holes.size >= to.holes.size {
+    reduce_holes(from, to)
+  } else {
+    reduce_holes(to, from).reversed()
+  }
+}
+
+// Turns a piece into one with as many holes or fewer. The holes that are left over close up.
+fn reduce_holes(from: Piece, to: Piece) -> MovingPiece {
+  // A hole is judged by where its piece will carry it, and not by where it is now.
+  (before, after) = (Bounds.of(from.outline), Bounds.of(to.outline))
+  carried = from.holes.map(hole => Footprint.of(hole.map(point => before.carry(point, after))))
+  var holes = List<List<Track>>()
+  for i, partner in partners(carried, to.holes.map(hole => Footprint.of(hole))) {
+    holes.push(
+      if partner is some(at) {
+        align(from.holes[i], to.holes[at])
+      } else {
+        // A hole that ended outside the filled area would be drawn as a blot on its way there.
+        shrink_ring(from.holes[i], filled_point_near(to, carried[i].bounds.center()))
+      }
+    )
+  }
+
+  MovingPiece { outline: align(from.outline, to.outline), holes }
+}

@@ -1,0 +1,50 @@
+import random
+import ./samples { box, donut, doodle, pause, play, relisted, round, solid }
+import ./screen { is_inked, is_inside, looks_like }
+import ./shapes { Point, ring }
+
+test "a blend starts on one icon and ends on the other" (seed: u64) {
+  var rng = random.new(seed)
+  (from, to) = (doodle(edit rng), doodle(edit rng))
+  tween = blend(from, to)
+  expect looks_like(from, tween.at(0.0))
+  expect looks_like(to, tween.at(1.0))
+}
+
+test "a blend doesn't depend on how the icons were listed" (seed: u64) {
+  var rng = random.new(seed)
+  (from, to) = (doodle(edit rng), doodle(edit rng))
+  expect blend(relisted(from, edit rng), relisted(to, edit rng)) == blend(from, to)
+}
+
+test "nothing moves between two listings of one icon" {
+  var rng = random.new(u64(each(0..4)))
+  icon = each(play(), pause(), donut())
+  tween = blend(icon, relisted(icon, edit rng))
+  expect tween.at(0.0) == tween.at(1.0)
+  expect tween.at(0.5).point_count() == icon.point_count()
+}
+
+test "a piece with no partner shrinks, or grows, where it is" {
+  bar = box(2.0, 2.0, 8.0, 22.0)
+  (with_dot, without) = (solid([bar, box(16.0, 8.0, 24.0, 16.0)]), solid([bar]))
+  expected = solid([bar, box(19.0, 11.0, 21.0, 13.0)])
+  expect canonical(blend(with_dot, without).at(0.75)) == canonical(expected)
+  expect canonical(blend(without, with_dot).at(0.25)) == canonical(expected)
+}
+
+test "holes pair by their place in the piece, however far it moves" {
+  outline = box(0.0, 0.0, 10.0, 4.0)
+  (left, right) = (box(1.0, 1.0, 3.0, 3.0), box(7.0, 1.0, 9.0, 3.0))
+  shift = Point { x: 12.0, y: 0.0 }
+  moved = Piece { outline: outline.map(p => p + shift), holes: [left.map(p => p + shift)] }
+  tween =
+    blend(Icon { pieces: [Piece { outline, holes: [left, right] }] }, Icon { pieces: [moved] })
+  expect tween.pieces[0].holes[0].all(track => track.to == track.from + shift)
+}
+
+test "a hole closes inside its piece, even if the middle of the piece is empty" {
+  corner = ring([(2.0, 2.0), (8.0, 2.0), (8.0, 16.0), (22.0, 16.0), (22.0, 22.0), (2.0, 22.0)])
+  piece = blend(donut(), solid([corner])).at(each(0.9, 0.99)).pieces[0]
+  expect piece.holes[0].all(point => is_inside(point, piece.outline))
+}

@@ -1,0 +1,50 @@
+// What a viewer would see of an icon. This shares no geometry with the code that it judges.
+import ./shapes { Icon, Point, Ring }
+
+pub fn is_inside(point: Point, ring: Ring) -> Bool {
+  var is_odd = false
+  for i, a in ring {
+    b = ring[(i + 1) % ring.size]
+    if (a.y > point.y) != (b.y > point.y) {
+      if point.x < a.x + (b.x - a.x) * (point.y - a.y) / (b.y - a.y) { is_odd = not is_odd }
+    }
+  }
+
+  is_odd
+}
+
+// Each piece is filled by itself, by the even-odd rule.
+pub fn is_inked(icon: Icon, point: Point) -> Bool {
+  icon.pieces.any(piece => {
+    is_inside(point, piece.outline) != (piece.holes.count(hole => is_inside(point, hole)) % 2 == 1)
+  })
+}
+
+pub fn distance_to_ring(point: Point, ring: Ring) -> F64 {
+  var least = F64.infinity()
+  for i, a in ring {
+    b = ring[(i + 1) % ring.size]
+    least = min(least, (point - a).length())
+    if (point - a).dot(b - a) > 0.0 and (point - b).dot(a - b) > 0.0 {
+      least = min(least, (point - a).cross(b - a).abs() / (b - a).length())
+    }
+  }
+
+  least
+}
+
+// Says whether two icons on a 24-unit square have the same pixels, apart from those that are within
+// `tolerance` of an edge of the first.
+pub fn looks_like(icon: Icon, other: Icon, tolerance: F64 = 1e-9) -> Bool {
+  rings = icon.pieces.flat_map(piece => piece.rings())
+  for row in 0..24 {
+    for column in 0..24 {
+      // The grid is skewed, so that a long thin difference can't fall between its lines.
+      pixel = Point { x: F64(column) + F64(row) / 24.1, y: F64(row) + F64(column) / 24.3 }
+      if is_inked(icon, pixel) == is_inked(other, pixel) { continue }
+      if rings.all(ring => distance_to_ring(pixel, ring) > tolerance) { return false }
+    }
+  }
+
+  true
+}
