@@ -16,6 +16,10 @@ pub fn Bounds.of(points: [Point]) -> Bounds {
   Bounds { low, high }
 }
 
+pub fn Bounds.around(boxes: [Bounds]) -> Bounds {
+  Bounds.of(boxes.map(box => box.low) + boxes.map(box => box.high))
+}
+
 pub fn Bounds.center(self) -> Point { @low.mix(@high, 0.5) }
 
 pub fn Bounds.diagonal(self) -> F64 { (@high.x - @low.x).hypot(@high.y - @low.y) }
