@@ -1,14 +1,15 @@
 // Builds the movement from one icon to another.
 import ./align { align }
 import ./canonical { canonical }
+import ./cut { divide }
 import ./geometry { Bounds, filled_point_near }
-import ./pairing { Footprint, partners }
+import ./pairing { Footprint, groups, partners }
 import ./shapes { Icon, Piece }
 import ./tween { MovingPiece, Track, Tween, shrink_piece, shrink_ring }
 
 // The result starts with exactly the filled area of `from`, and ends with that of `to`.
 pub fn blend(from: Icon, to: Icon) -> Tween {
-  // Growing is shrinking, played backward.
+  // Splitting and growing are merging and shrinking, played backward.
   if from.pieces.size >= to.pieces.size {
     reduce(canonical(from).pieces, canonical(to).pieces)
   } else {
@@ -16,16 +17,18 @@ pub fn blend(from: Icon, to: Icon) -> Tween {
   }
 }
 
-// Turns many pieces into as many or fewer.
+// Turns many pieces into as many or fewer. Those that are left over merge with a neighbor or
+// shrink.
 fn reduce(many: [Piece], few: [Piece]) -> Tween {
-  var pieces = List<MovingPiece>()
-  for i, partner in partners(footprints(many), footprints(few)) {
-    pieces.push(
-      if partner is some(at) { blend_pieces(many[i], few[at]) } else { shrink_piece(many[i]) }
-    )
+  prints = footprints(many)
+  var moves: List<MovingPiece?> = List.filled(many.size, none)
+  for host, group in groups(prints, footprints(few)) {
+    // If the host can't be cut, the first of its group gets all of it.
+    parts = divide(few[host], group.map(i => prints[i].bounds)) else [few[host]]
+    for at, part in parts { moves[group[at]] = blend_pieces(many[group[at]], part) }
   }
 
-  Tween { pieces }
+  Tween { pieces: List.filled_by(many.size, i => moves[i] else shrink_piece(many[i])) }
 }
 
 fn footprints(pieces: [Piece]) -> List<Footprint> {

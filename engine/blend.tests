@@ -48,3 +48,31 @@ test "a hole closes inside its piece, even if the middle of the piece is empty" 
   piece = blend(donut(), solid([corner])).at(each(0.9, 0.99)).pieces[0]
   expect piece.holes[0].all(point => is_inside(point, piece.outline))
 }
+
+test "play splits down the middle into pause, and pause merges back" {
+  left = ring([(8.0, 5.0), (13.5, 8.5), (13.5, 15.5), (8.0, 19.0)])
+  right = ring([(13.5, 8.5), (19.0, 12.0), (13.5, 15.5)])
+  split = blend(play(), pause())
+  expect looks_like(solid([left]), Icon { pieces: [split.at(0.0).pieces[0]] })
+  expect looks_like(solid([right]), Icon { pieces: [split.at(0.0).pieces[1]] })
+  expect not is_inked(split.at(0.5), Point { x: 12.75, y: 12.0 })
+  expect blend(pause(), play()) == split.reversed()
+}
+
+test "if a piece can't be cut, the extra one grows" {
+  // A vertical cut would leave three parts, unless it were within the very thin back.
+  bracket = ring([
+    (4.0, 4.0),
+    (20.0, 4.0),
+    (20.0, 6.0),
+    (4.5, 6.0),
+    (4.5, 18.0),
+    (20.0, 18.0),
+    (20.0, 20.0),
+    (4.0, 20.0),
+  ])
+
+  start = blend(solid([bracket]), pause()).at(0.0)
+  expect looks_like(solid([bracket]), start)
+  expect start.pieces.count(piece => Bounds.of(piece.outline).diagonal() == 0.0) == 1
+}

@@ -22,6 +22,13 @@ pub fn Bounds.around(boxes: [Bounds]) -> Bounds {
 
 pub fn Bounds.center(self) -> Point { @low.mix(@high, 0.5) }
 
+pub fn Bounds.overlaps(self, other: Bounds) -> Bool {
+  @low.x < other.high.x
+    and other.low.x < @high.x
+    and @low.y < other.high.y
+    and other.low.y < @high.y
+}
+
 pub fn Bounds.diagonal(self) -> F64 { (@high.x - @low.x).hypot(@high.y - @low.y) }
 
 // Returns where a point would be if this box were centered on the origin, with a diagonal of 1.

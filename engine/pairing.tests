@@ -46,3 +46,12 @@ test "no pairing has less mismatch" (seed: u64) {
   expect used.sorted() == List.filled_by(few.size, i => i)
   expect total.is_near(least_total(many, few), 1e-5)
 }
+
+test "a piece splits into those that it covers, and not into one that's elsewhere" {
+  many = [square(-3.0, 2.0), square(3.0, 3.0), square(20.0, 2.0)]
+  expect groups(many, [square(0.0, 8.0)]) == [[1, 0]]
+}
+
+test "a piece that hasn't changed doesn't split" {
+  expect groups([square(0.0, 2.0), square(0.0, 8.0)], [square(0.0, 8.0)]) == [[1]]
+}
