@@ -8,6 +8,10 @@ pub data MovingPiece { outline: List<Track>, holes: List<List<Track>> }
 
 pub data Tween { pieces: List<MovingPiece> }
 
+pub fn MovingPiece.point_count(self) -> Int { @outline.size + @holes.sum(hole => hole.size) }
+
+pub fn Tween.point_count(self) -> Int { @pieces.sum(piece => piece.point_count()) }
+
 pub fn Track.reversed(self) -> Track { Track { from: @to, to: @from } }
 
 pub fn MovingPiece.reversed(self) -> MovingPiece {

@@ -1,0 +1,60 @@
+// Finds a way from the visible shape to an icon that stays within the point limit.
+//
+// Every interruption adds the new icon's corners to those on the screen. Dropping what's within the
+// tolerance usually makes up for that. When it doesn't, the route opens by flattening the visible
+// shape's finest detail, which takes no new points and frees some for the rest of the way.
+import ./blend { blend }
+import ./canonical { canonical }
+import ./geometry { Bounds }
+import ./shapes { Icon }
+import ./simplify { flatten, simplify }
+import ./tween { Tween, shrink_piece }
+
+pub data Route { opening: Opening? = none, main: Tween }
+
+// `share` is the part of the route that the opening takes, which is more than 0 and less than 1.
+pub data Opening { tween: Tween, share: F64 }
+
+// Returns the shape at a fraction of the way, from 0 to 1.
+pub fn Route.at(self, fraction: F64) -> Icon {
+  opening = @opening else return @main.at(fraction)
+  if fraction < opening.share { return opening.tween.at(fraction / opening.share) }
+  @main.at((fraction - opening.share) / (1.0 - opening.share))
+}
+
+// The detail that's flattened starts at 2^-10 of the shape's size, and doubles until there's room.
+const finest_level = 10
+
+// Both shapes have to be within the limit themselves.
+pub fn plan(visible: Icon, target: Icon, tolerance: F64, max_points: Int) -> Route {
+  start = canonical(visible)
+  direct = blend(simplify(start, tolerance), target)
+  if direct.point_count() <= max_points { return Route { main: direct } }
+
+  size = extent(start)
+  for level in reverse 1..=finest_level {
+    // Finer detail takes less time to flatten, so the icon doesn't seem to hesitate.
+    share = F64(1.0).ldexp(-level)
+    coarse = simplify(start, size * share)
+    if coarse.point_count() + target.point_count() > max_points { continue }
+
+    // Cuts add points too, so this still may not fit.
+    main = blend(coarse, target)
+    if main.point_count() <= max_points {
+      return Route { opening: Opening { tween: flatten(start, size * share), share }, main }
+    }
+  }
+
+  // The target leaves no room for anything else, so it grows once the old shape has gone.
+  Route {
+    opening: Opening { tween: vanish(start), share: 0.5 },
+    main: vanish(canonical(target)).reversed(),
+  }
+}
+
+fn extent(icon: Icon) -> F64 {
+  points = icon.pieces.flat_map(piece => piece.outline)
+  if points.is_empty() { 0.0 } else { Bounds.of(points).diagonal() }
+}
+
+fn vanish(icon: Icon) -> Tween { Tween { pieces: icon.pieces.map(shrink_piece) } }
