@@ -1,7 +1,14 @@
 // Morphs one icon into another, and carries on from the visible shape if it's redirected midway.
+//
+//     var button = Morph.new(play)
+//     button.go_to(pause, now)   // On a click.
+//     draw(button.at(now))       // On each frame.
+//
+// A time is a Duration since any moment that the caller chooses, such as the program's start.
 
 pub module
 
+import ./engine/route { Route, plan }
 import ./engine/shapes
 
 pub type Point = shapes.Point
@@ -12,3 +19,69 @@ pub type Problem = shapes.Problem
 
 // Makes an outline or a hole from (x, y) pairs.
 pub fn ring(coordinates: [(F64, F64)]) -> Ring { shapes.ring(coordinates) }
+
+// `smooth` starts and ends slowly, and `linear` keeps one speed.
+pub type Easing = smooth | linear
+
+pub data Options {
+  // How long each change takes. With 0s, icons are swapped at once.
+  duration: Duration = 300ms,
+  easing: Easing = :smooth,
+
+  // How far an edge may shift at an interruption, in the icons' own units.
+  tolerance: F64 = 0.01,
+
+  // The most points that one frame may have, in all its outlines and holes together.
+  max_points: Size = 1024,
+} where duration >= 0s and tolerance >= 0.0
+
+// One icon on the screen, and the change that it's making.
+pub type Morph { pub readonly options: Options, pub readonly target: Icon, change: Change? }
+
+// `origin` is what was visible at the time `start`.
+type Change { start: Duration, origin: Icon, route: Route }
+
+// Starts at rest on an icon.
+pub fn Morph.new(take icon: Icon, options: Options = Options {}) -> Morph fails Problem {
+  if icon.problem(options.max_points) is some(problem) { fail problem }
+  Morph { options, target: icon, change: none }
+}
+
+// Starts a change from whatever is visible at `now`. If that icon is already the target, its change
+// isn't restarted, so it's safe to call this on every frame.
+pub fn Morph.go_to(edit self, icon: Icon, now: Duration) fails Problem {
+  if icon.problem(@options.max_points) is some(problem) { fail problem }
+  if icon != @target {
+    // Only interruptions pile up points, so an icon that's at rest keeps all of its corners.
+    tolerance = if @is_moving(now) { @options.tolerance } else { 0.0 }
+    origin = @at(now)
+    route = plan(origin, icon, tolerance, @options.max_points)
+    @change = Change { start: now, origin, route }
+  }
+
+  @target = icon
+}
+
+// Says whether the last change is unfinished, so that more frames need to be drawn.
+pub fn Morph.is_moving(self, now: Duration) -> Bool {
+  @change is some(change) and now - change.start < @options.duration
+}
+
+// Returns what to draw. Fill each piece as a path of its own, by the even-odd rule.
+pub fn Morph.at(self, now: Duration) -> Icon {
+  if @change is some(change) and @is_moving(now) {
+    if now <= change.start { return change.origin }
+    elapsed = (now - change.start).float_seconds() / @options.duration.float_seconds()
+    return change.route.at(@options.easing.apply(elapsed))
+  }
+
+  @target
+}
+
+// Turns the fraction of the time that has passed into a fraction of the way.
+fn Easing.apply(self, elapsed: F64) -> F64 {
+  match self {
+    :smooth => elapsed * elapsed * (3.0 - 2.0 * elapsed)
+    :linear => elapsed
+  }
+}
