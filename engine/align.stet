@@ -8,12 +8,13 @@
 //
 // The walk with the least travel is a shortest path through a grid that has a row for each edge of
 // one ring and a column for each edge of the other.
-import ./geometry { Bounds, distance_to_edge, fraction_along, on_edge }
+import ./geometry { Bounds, squared_gap, fraction_along, on_edge }
 import ./shapes { Point, Ring }
 import ./tween { Track }
 
 // Pairs up two rings that run in the same direction. Travel is measured with the rings laid over
-// each other at the same size, since moving or growing a whole ring can't twist it.
+// each other at the same size, since moving or growing a whole ring can't twist it. It's the sum of
+// the squared distances, because a plain sum favors one long move, which makes shapes lopsided.
 pub fn align(from: Ring, to: Ring) -> List<Track> {
   require not from.is_empty(), not to.is_empty()
 
@@ -109,11 +110,11 @@ fn Grid.walk_from(self, start: Int, allowed: [Span]) -> Walk {
       var least = if row == 0 and column == start { 0.0 } else { F64.infinity() }
       var step = Step.diagonal
       if above.get(column - 1 - above_first) is some(before) {
-        least = before + (@rows[row] - @columns[column]).length()
+        least = before + (@rows[row] - @columns[column]).length_squared()
       }
 
       if above.get(column - above_first) is some(before) and before < least {
-        travel = before + distance_to_edge(@rows[row], @columns[column], @columns[column + 1])
+        travel = before + squared_gap(@rows[row], @columns[column], @columns[column + 1])
         if travel < least {
           least = travel
           step = :down
@@ -121,7 +122,7 @@ fn Grid.walk_from(self, start: Int, allowed: [Span]) -> Walk {
       }
 
       if here.last() is some(before) and before < least {
-        travel = before + distance_to_edge(@columns[column], @rows[row], @rows[row + 1])
+        travel = before + squared_gap(@columns[column], @rows[row], @rows[row + 1])
         if travel < least {
           least = travel
           step = :right

@@ -25,16 +25,16 @@ fn model_walk(a: Ring, b: Ring, i: Int, j: Int, end: (Int, Int)) -> F64 {
   if (i, j) == end { return 0.0 }
   if i > end.0 or j > end.1 { return F64.infinity() }
   (next_a, next_b) = (a[(i + 1) % a.size], b[(j + 1) % b.size])
-  both = (next_a - next_b).length() + model_walk(a, b, i + 1, j + 1, end)
-  only_a = model_gap(next_a, b, j) + model_walk(a, b, i + 1, j, end)
-  only_b = model_gap(next_b, a, i) + model_walk(a, b, i, j + 1, end)
+  both = (next_a - next_b).length_squared() + model_walk(a, b, i + 1, j + 1, end)
+  only_a = model_gap(next_a, b, j).powi(2) + model_walk(a, b, i + 1, j, end)
+  only_b = model_gap(next_b, a, i).powi(2) + model_walk(a, b, i, j + 1, end)
   min(both, min(only_a, only_b))
 }
 
 fn travel(tracks: [Track]) -> F64 {
   from = model_normalized(tracks.map(track => track.from))
   to = model_normalized(tracks.map(track => track.to))
-  List.filled_by(tracks.size, i => (from[i] - to[i]).length()).sum()
+  List.filled_by(tracks.size, i => (from[i] - to[i]).length_squared()).sum()
 }
 
 test "no alignment has less travel" (seed: u64) {
@@ -108,4 +108,43 @@ test "a corner that has no partner comes out of the nearest edge" {
   expect tracks.size == 5
   middle = Point { x: 2.0, y: 0.0 }
   expect tracks.any(track => track.to == notched[1] and (track.from - middle).length() < 1e-9)
+}
+
+test "a square becomes a triangle without leaning to one side" {
+  tracks = align(box(0.0, -6.0, 12.0, 6.0), ring([(2.0, -7.0), (13.0, 0.0), (2.0, 7.0)]))
+  halfway = tracks.map(track => track.from.mix(track.to, 0.5))
+  expect halfway.all(point => {
+    halfway.any(other => (other - Point { x: point.x, y: -point.y }).length() < 1e-9)
+  })
+}
+
+fn crosses_itself(points: Ring) -> Bool {
+  for i, a in points {
+    b = points[(i + 1) % points.size]
+    for j, c in points[..i] {
+      d = points[j + 1]
+      if (b - a).cross(c - a) * (b - a).cross(d - a) < -1e-9
+          and (d - c).cross(a - c) * (d - c).cross(b - c) < -1e-9 {
+        return true
+      }
+    }
+  }
+
+  false
+}
+
+fn tilted_polygon(edit rng: random.Rng) -> Ring {
+  angle = rng.float() * 7.0
+  squash = 0.2 + rng.float()
+  round(rng.float() * 24.0, 0.0, 1.0 + rng.float() * 11.0, 3 + rng.below(20)).map(point => {
+    Point { x: point.x, y: point.y * squash }.rotate(Point { x: angle.cos(), y: angle.sin() })
+  })
+}
+
+test "one convex ring becomes another without crossing itself" (seed: u64) {
+  var rng = random.new(seed)
+  tracks = align(tilted_polygon(edit rng), tilted_polygon(edit rng))
+  for step in 1..10 {
+    expect not crosses_itself(tracks.map(track => track.from.mix(track.to, F64(step) / 10.0)))
+  }
 }

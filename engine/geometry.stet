@@ -70,8 +70,13 @@ pub fn on_edge(start: Point, end: Point, fraction: F64) -> Point {
   if fraction == 1.0 { end } else { start.mix(end, fraction) }
 }
 
+// Returns the square of the distance from a point to an edge.
+pub fn squared_gap(point: Point, start: Point, end: Point) -> F64 {
+  (start.mix(end, fraction_along(point, start, end)) - point).length_squared()
+}
+
 pub fn distance_to_edge(point: Point, start: Point, end: Point) -> F64 {
-  (start.mix(end, fraction_along(point, start, end)) - point).length()
+  squared_gap(point, start, end).sqrt()
 }
 
 // Returns where an edge crosses the vertical line at `x`. A point on the line counts as being to
