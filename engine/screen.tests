@@ -39,8 +39,9 @@ pub fn looks_like(icon: Icon, other: Icon, tolerance: F64 = 1e-9) -> Bool {
   rings = icon.pieces.flat_map(piece => piece.rings())
   for row in 0..24 {
     for column in 0..24 {
-      // The grid is skewed, so that a long thin difference can't fall between its lines.
-      pixel = Point { x: F64(column) + F64(row) / 24.1, y: F64(row) + F64(column) / 24.3 }
+      // The grid is skewed, so that a long thin difference can't fall between its lines. It's also
+      // offset, since a pixel at a round number could lie exactly on a cut that has no width.
+      pixel = Point { x: F64(column) + F64(row) / 24.1, y: F64(row) + F64(column) / 24.3 } + 0.0137
       if is_inked(icon, pixel) == is_inked(other, pixel) { continue }
       if rings.all(ring => distance_to_ring(pixel, ring) > tolerance) { return false }
     }
