@@ -37,12 +37,25 @@ pub data Options {
 
 // One icon on the screen, and the change that it's making.
 pub type Morph { pub readonly options: Options, pub readonly target: Icon, change: Change? }
+  claim @target.points() <= @options.max_points
+  claim if @change is some(change) {
+    change.origin.points() <= @options.max_points and change.route.fits(@options.max_points)
+  }
 
 // `origin` is what was visible at the time `start`.
 type Change { start: Duration, origin: Icon, route: Route }
 
 // Starts at rest on an icon.
 pub fn Morph.new(take icon: Icon, options: Options = Options {}) -> Morph fails Problem {
+  claim fails == ((old icon).problem(options.max_points) is not none)
+  claim if succeeds {
+    identical(result.target, old icon) and identical(result.options, options)
+  }
+
+  claim if succeeds {
+    every time: Duration { not result.is_moving(time) }
+  }
+
   if icon.problem(options.max_points) is some(problem) { fail problem }
   Morph { options, target: icon, change: none }
 }
@@ -50,6 +63,20 @@ pub fn Morph.new(take icon: Icon, options: Options = Options {}) -> Morph fails 
 // Starts a change from whatever is visible at `now`. If that icon is already the target, its change
 // isn't restarted, so it's safe to call this on every frame.
 pub fn Morph.go_to(edit self, icon: Icon, now: Duration) fails Problem {
+  claim fails == (icon.problem(@options.max_points) is not none)
+  claim if fails { identical(self, old self) } else { identical(@target, icon) }
+  claim identical(@options, old @options)
+
+  // A new change begins on what was visible, and lasts for exactly the duration.
+  claim if succeeds and icon != old @target {
+    (if @options.duration > 0s { identical(@at(now), (old self).at(now)) })
+      and every time: Duration { @is_moving(time) == (time - now < @options.duration) }
+  }
+
+  claim if icon == old @target {
+    every time: Duration { @is_moving(time) == (old self).is_moving(time) }
+  }
+
   if icon.problem(@options.max_points) is some(problem) { fail problem }
   if icon != @target {
     // Only interruptions pile up points, so an icon that's at rest keeps all of its corners.
@@ -69,6 +96,9 @@ pub fn Morph.is_moving(self, now: Duration) -> Bool {
 
 // Returns what to draw. Fill each piece as a path of its own, by the even-odd rule.
 pub fn Morph.at(self, now: Duration) -> Icon {
+  claim if not @is_moving(now) { identical(result, @target) }
+  claim result.points() <= @options.max_points
+
   if @change is some(change) and @is_moving(now) {
     if now <= change.start { return change.origin }
     elapsed = (now - change.start).float_seconds() / @options.duration.float_seconds()

@@ -8,16 +8,22 @@ import ./shapes { Icon, Piece, Point, Ring }
 // In the result, outlines have a positive area and holes a negative one, and no point is listed
 // twice in a row.
 pub fn canonical(icon: Icon) -> Icon {
+  claim result.points() <= icon.points()
+
   pieces = icon.pieces.map(canonical_piece)
   Icon { pieces: pieces.sorted_by(piece => piece.rings().map(sort_key)) }
 }
 
 pub fn canonical_piece(piece: Piece) -> Piece {
+  claim result.points() <= piece.points()
+
   holes = piece.holes.map(hole => canonical_ring(hole).reversed())
   Piece { outline: canonical_ring(piece.outline), holes: holes.sorted_by(sort_key) }
 }
 
 fn canonical_ring(ring: Ring) -> Ring {
+  claim result.size <= ring.size
+
   var points = copy ring
   points.dedup()
   if points.size > 1 and points[0] == points[points.size - 1] { _ = points.pop() }

@@ -15,8 +15,16 @@ pub data Route { opening: Opening? = none, main: Tween }
 // `share` is the part of the route that the opening takes, which is more than 0 and less than 1.
 pub data Opening { tween: Tween, share: F64 }
 
+pub spec fn Route.fits(self, limit: Int) -> Bool {
+  @main.points() <= limit and if @opening is some(opening) { opening.tween.points() <= limit }
+}
+
 // Returns the shape at a fraction of the way, from 0 to 1.
 pub fn Route.at(self, fraction: F64) -> Icon {
+  claim every limit: Int {
+    if @fits(limit) { result.points() <= limit }
+  }
+
   opening = @opening else return @main.at(fraction)
   if fraction < opening.share { return opening.tween.at(fraction / opening.share) }
   @main.at((fraction - opening.share) / (1.0 - opening.share))
@@ -25,8 +33,10 @@ pub fn Route.at(self, fraction: F64) -> Icon {
 // The detail that's flattened starts at 2^-10 of the shape's size, and doubles until there's room.
 const finest_level = 10
 
-// Both shapes have to be within the limit themselves.
 pub fn plan(visible: Icon, target: Icon, tolerance: F64, max_points: Int) -> Route {
+  proved require visible.points() <= max_points and target.points() <= max_points
+  claim result.fits(max_points)
+
   start = canonical(visible)
   direct = blend(simplify(start, tolerance), target)
   if direct.point_count() <= max_points { return Route { main: direct } }
@@ -57,4 +67,8 @@ fn extent(icon: Icon) -> F64 {
   if points.is_empty() { 0.0 } else { Bounds.of(points).diagonal() }
 }
 
-fn vanish(icon: Icon) -> Tween { Tween { pieces: icon.pieces.map(shrink_piece) } }
+fn vanish(icon: Icon) -> Tween {
+  claim result.points() == icon.points()
+
+  Tween { pieces: icon.pieces.map(shrink_piece) }
+}

@@ -17,9 +17,16 @@ pub fn ring(coordinates: [(F64, F64)]) -> Ring { coordinates.map(((x, y)) => Poi
 // Returns the outline, and then the holes.
 pub fn Piece.rings(self) -> List<Ring> { [@outline] + @holes }
 
-pub fn Piece.point_count(self) -> Int { @outline.size + @holes.sum(hole => hole.size) }
+pub fn Icon.point_count(self) -> Int {
+  claim result == @points()
 
-pub fn Icon.point_count(self) -> Int { @pieces.sum(piece => piece.point_count()) }
+  @pieces.sum(piece => piece.outline.size + piece.holes.sum(hole => hole.size))
+}
+
+// The number of points, for claims to use.
+pub spec fn Piece.points(self) -> Int { @outline.size + @holes.sum(hole => hole.size) }
+
+pub spec fn Icon.points(self) -> Int { @pieces.sum(piece => piece.points()) }
 
 // Planning multiplies coordinates and adds up the products, which mustn't overflow.
 const max_coordinate = 1e100
@@ -42,6 +49,8 @@ pub Problem is Shown {
 
 // Returns the reason why this icon can't be shown, if there is one.
 pub fn Icon.problem(self, max_points: Int) -> Problem? {
+  claim (result is none) == (@points() <= max_points and every piece in @pieces { is_sound(piece) })
+
   count = @point_count()
   if count > max_points { return :too_many_points(count, max_points) }
   for index, piece in @pieces {
@@ -51,6 +60,14 @@ pub fn Icon.problem(self, max_points: Int) -> Problem? {
   }
 
   none
+}
+
+spec fn is_sound(piece: Piece) -> Bool {
+  is_sound_ring(piece.outline) and every hole in piece.holes { is_sound_ring(hole) }
+}
+
+spec fn is_sound_ring(points: [Point]) -> Bool {
+  points.size >= 3 and every point in points { point.x.abs() <= 1e100 and point.y.abs() <= 1e100 }
 }
 
 fn is_in_range(point: Point) -> Bool {

@@ -20,6 +20,8 @@ pub fn simplify(icon: Icon, slack: F64) -> Icon {
 
 // Returns a movement, with no extra points, from the icon to the area that `simplify` leaves.
 pub fn flatten(icon: Icon, slack: F64) -> Tween {
+  claim result.points() == icon.points()
+
   Tween {
     pieces: icon.pieces.map(piece => MovingPiece {
       outline: flatten_ring(piece.outline, slack),
@@ -33,6 +35,8 @@ fn is_speck(ring: Ring, slack: F64) -> Bool { Bounds.of(ring).diagonal() <= slac
 fn simplify_ring(ring: Ring, slack: F64) -> Ring { corners(ring, slack).map(i => ring[i]) }
 
 fn flatten_ring(ring: Ring, slack: F64) -> List<Track> {
+  claim result.size == ring.size
+
   if is_speck(ring, slack) { return shrink_ring(ring, Bounds.of(ring).center()) }
   kept = corners(ring, slack)
   List.filled_by(ring.size, i => {
