@@ -95,6 +95,8 @@ fn Grid.search_between(self, left: [Span], right: [Span], edit best: Walk) {
 
   middle = @walk_from(start, allowed)
   if middle.travel < best.travel { best = copy middle }
+
+  // allow(may-not-terminate): each call has half as many starts left to try.
   @search_between(left, middle.spans, edit best)
   @search_between(middle.spans, right, edit best)
 }

@@ -11,6 +11,8 @@ pub fn divide(piece: Piece, places: [Bounds]) -> List<Piece>? {
   if places.size == 1 { return [piece] }
   centers = Bounds.of(places.map(place => place.center()))
   spread = centers.high - centers.low
+
+  // allow(may-not-terminate): each cut leaves at least one place on either side.
   if spread.x >= spread.y { return divide_left_right(piece, places) }
 
   flipped = places.map(place => Bounds { low: flip(place.low), high: flip(place.high) })
@@ -114,7 +116,7 @@ fn arcs_between_crossings(ring: Ring, x: F64) -> List<List<Point>> {
   }
 
   // The ring's listing began partway through the first arc.
-  if not arcs.is_empty() { arcs[0] = open + arcs[0] }
+  if not arcs.is_empty() { arcs.push(open + arcs.remove(0)) }
   arcs
 }
 
