@@ -1,0 +1,49 @@
+// Interrupts changes among the largest icons that the default options allow.
+import math { tau }
+import morph { Icon, Morph, Options, Piece, Point, Ring }
+import random
+
+fn flower(center: Point, radius: F64, points: Size, petals: F64) -> Ring {
+  List.filled_by(points, i => {
+    angle = tau * F64(i) / F64(points)
+    center
+      + Point { x: angle.cos(), y: angle.sin() } * radius * (1.0 + 0.3 * (angle * petals).sin())
+  })
+}
+
+fn specks(count: Size, edit rng: random.Rng) -> List<Ring> {
+  List.filled_by(
+    count,
+    _ => flower(Point { x: rng.float(), y: rng.float() } * 8.0 - 4.0, 0.1, 3, 1.0),
+  )
+}
+
+fn main() {
+  var rng = random.new(1)
+  limit = Options {}.max_points
+  icons = [
+    Icon { pieces: [Piece { outline: flower(Point.zero(), 9.0, limit, 5.0) }] },
+    Icon { pieces: [Piece { outline: flower(Point.zero(), 9.0, limit / 2, 80.0) }] },
+    Icon { pieces: specks(limit / 3, edit rng).map(outline => Piece { outline }) },
+    Icon {
+      pieces: [
+        Piece {
+          outline: flower(Point.zero(), 9.0, 4, 0.0),
+          holes: specks((limit - 4) / 3, edit rng),
+        },
+      ],
+    },
+  ]
+
+  var button = Morph.new(icons[0]), now = 0s, slowest = 0s
+  for _ in 0..100 {
+    began = Clock.monotonic()
+    button.go_to(icons[rng.below(icons.size)], now)
+    slowest = max(slowest, Clock.monotonic() - began)
+    now += rng.below(300) * 1ms
+    if button.at(now).point_count() > limit { panic("a frame has too many points") }
+  }
+
+  if button.at(now + 300ms) != button.target { panic("the icon didn't come to rest") }
+  Console.print("The slowest change took {slowest} to plan.")
+}
