@@ -16,3 +16,20 @@
 4. It makes no difference which way round I listed an outline.
 5. Outlines don't twist: they keep their corners, and their points travel as little as they can.
 6. An icon that's refused changes nothing.
+
+## Other rules
+- Pieces are paired by their bounding boxes and areas, and as many are paired as can be. Holes are
+  paired in the same way, by their place within their piece.
+- Travel is the sum of the squared distances that the points move, measured with the two outlines
+  centered on each other at the same size.
+- An extra piece splits from, or merges with, one whose box it overlaps, if the group then fits that
+  box better. Otherwise, or if straight cuts can't separate the parts, it grows or shrinks in place.
+- A hole with no partner closes toward a filled part of its piece.
+- An icon may have no pieces, which makes another appear or disappear.
+- Rings that cross themselves, have no area or repeat their first point are accepted.
+- A change that interrupts another takes the full duration, and its easing starts again.
+- A time before the latest change shows the shape that the change began from.
+- An interruption may drop a piece or a hole that's smaller than the tolerance in every direction. A
+  change from rest drops nothing that can be seen.
+- While moving, outlines run one way and holes the other, whichever way they were supplied.
+- A negative duration, or a tolerance that's negative or NaN, is the caller's mistake and panics.
