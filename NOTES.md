@@ -28,6 +28,9 @@
 - An icon may have no pieces, which makes another appear or disappear.
 - Rings that cross themselves, have no area or repeat their first point are accepted.
 - A change that interrupts another takes the full duration, and its easing starts again.
+- An icon is the same as the target if it differs only in the direction or first point of its rings,
+  the order of its pieces and holes, or a point that's listed twice in a row. Asking for it starts no
+  change, and it's the newest listing that's shown at rest.
 - A time before the latest change shows the shape that the change began from.
 - An interruption may drop a piece or a hole that's smaller than the tolerance in every direction. A
   change from rest drops nothing that can be seen.

@@ -34,7 +34,7 @@ as a path of its own, by the even-odd rule.** A time is a `Duration` since any m
 | Call | What it does |
 |-|-|
 | `Morph.new(icon, options)` | Starts at rest on an icon. |
-| `go_to(icon, now)` | Starts a change from what's visible. Asking for the current target doesn't restart it. |
+| `go_to(icon, now)` | Starts a change from what's visible. Asking for the current target, however it's listed, doesn't restart it. |
 | `at(now)` | Returns the icon to draw. |
 | `is_moving(now)` | Says whether more frames need to be drawn. |
 

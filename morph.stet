@@ -8,6 +8,7 @@
 
 pub module
 
+import ./engine/canonical { is_same_icon }
 import ./engine/route { Route, plan }
 import ./engine/shapes
 
@@ -60,25 +61,29 @@ pub fn Morph.new(take icon: Icon, options: Options = Options {}) -> Morph fails 
   Morph { options, target: icon, change: none }
 }
 
-// Starts a change from whatever is visible at `now`. If that icon is already the target, its change
-// isn't restarted, so it's safe to call this on every frame.
+// Starts a change from whatever is visible at `now`. If that icon is already the target, however
+// it's listed, its change isn't restarted, so it's safe to call this on every frame.
 pub fn Morph.go_to(edit self, icon: Icon, now: Duration) fails Problem {
   claim fails == (icon.problem(@options.max_points) is not none)
   claim if fails { identical(self, old self) } else { identical(@target, icon) }
   claim identical(@options, old @options)
 
   // A new change begins on what was visible, and lasts for exactly the duration.
-  claim if succeeds and icon != old @target {
+  claim if succeeds and not is_same_icon(icon, old @target) {
     (if @options.duration > 0s { identical(@at(now), (old self).at(now)) })
       and every time: Duration { @is_moving(time) == (time - now < @options.duration) }
   }
 
-  claim if icon == old @target {
-    every time: Duration { @is_moving(time) == (old self).is_moving(time) }
+  // Asking again changes neither when the movement ends nor any of its frames.
+  claim if is_same_icon(icon, old @target) {
+    every time: Duration {
+      @is_moving(time) == (old self).is_moving(time)
+        and if @is_moving(time) { identical(@at(time), (old self).at(time)) }
+    }
   }
 
   if icon.problem(@options.max_points) is some(problem) { fail problem }
-  if icon != @target {
+  if not is_same_icon(icon, @target) {
     // Only interruptions pile up points, so an icon that's at rest keeps all of its corners.
     tolerance = if @is_moving(now) { @options.tolerance } else { 0.0 }
     origin = @at(now)

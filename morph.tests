@@ -32,6 +32,58 @@ test "asking again for the same icon doesn't restart the change" {
   expect button.at(200ms) == expected and not button.is_moving(300ms)
 }
 
+test "asking again for another listing of the icon doesn't restart the change" {
+  var button = Morph.new(play())
+  button.go_to(pause(), 0s)
+  expected = button.at(250ms)
+  backward = solid(pause().pieces.map(piece => piece.outline.reversed()))
+  button.go_to(backward, 200ms)
+  expect button.at(250ms) == expected and not button.is_moving(300ms)
+  expect button.at(300ms) == backward
+
+  // At rest, the new listing is shown at once.
+  button.go_to(pause(), 1s)
+  expect not button.is_moving(1s) and button.at(1s) == pause()
+}
+
+test "an icon that differs by one point, hole or piece does start a change" {
+  (square, hole) = (box(0.0, 0.0, 8.0, 8.0), box(2.0, 2.0, 4.0, 4.0))
+  var button = Morph.new(Icon { pieces: [Piece { outline: square, holes: [hole] }] })
+  pieces: List<Piece> = each(
+    [Piece { outline: square[1..] + [Point { x: 0.0, y: 1e-9 }], holes: [hole] }],
+    [Piece { outline: [0, 2, 1, 3].map(i => square[i]), holes: [hole] }],
+    [Piece { outline: square, holes: [box(2.0, 2.0, 4.0, 5.0)] }],
+    [Piece { outline: square }],
+    [Piece { outline: square }, Piece { outline: hole }],
+  )
+
+  button.go_to(Icon { pieces }, 0s)
+  expect button.is_moving(299ms)
+}
+
+test "listing each icon afresh at every click changes no frame" (seed: u64) {
+  var rng = random.new(seed)
+  icons = [play(), pause(), donut(), doodle(edit rng)]
+  largest = icons.map(icon => icon.point_count()).max() else 0
+  options = Options { max_points: largest + rng.below(60) }
+  var button = Morph.new(icons[0], options)
+  var twin = Morph.new(relisted(icons[0], edit rng), options), now = 0s
+  for _ in 0..8 {
+    // This is often the icon that's already the target.
+    icon = icons[rng.below(icons.size)]
+    listing = relisted(icon, edit rng)
+    button.go_to(icon, now)
+    twin.go_to(listing, now)
+    for ms in 1..=301 by 50 {
+      time = now + ms * 1ms
+      expect twin.is_moving(time) == button.is_moving(time)
+      expect twin.at(time) == if button.is_moving(time) { button.at(time) } else { listing }
+    }
+
+    now += rng.below(330) * 1ms
+  }
+}
+
 test "with no duration, icons are swapped at once" {
   var button = Morph.new(play(), Options { duration: 0s })
   button.go_to(pause(), 1s)

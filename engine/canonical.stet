@@ -14,6 +14,14 @@ pub fn canonical(icon: Icon) -> Icon {
   Icon { pieces: pieces.sorted_by(piece => piece.rings().map(sort_key)) }
 }
 
+// Says whether two icons differ, if at all, only in how they're listed.
+pub fn is_same_icon(a: Icon, b: Icon) -> Bool {
+  claim if a == b { result }
+
+  // The first test keeps it cheap to ask for one icon on every frame.
+  a == b or canonical(a) == canonical(b)
+}
+
 pub fn canonical_piece(piece: Piece) -> Piece {
   claim result.points() <= piece.points()
 
