@@ -49,3 +49,25 @@ pub fn looks_like(icon: Icon, other: Icon, tolerance: F64 = 1e-9) -> Bool {
 
   true
 }
+
+// Returns the farthest that a point moves between two frames, or none if their rings don't match.
+pub fn longest_move(before: Icon, after: Icon) -> F64? {
+  if ring_sizes(before) != ring_sizes(after) { return none }
+  (starts, ends) = (all_points(before), all_points(after))
+  var longest = 0.0
+  for i, start in starts {
+    distance = (ends[i] - start).length()
+    if distance.is_nan() { return none }
+    longest = max(longest, distance)
+  }
+
+  longest
+}
+
+fn ring_sizes(icon: Icon) -> List<List<Int>> {
+  icon.pieces.map(piece => piece.rings().map(ring => Int(ring.size)))
+}
+
+pub fn all_points(icon: Icon) -> List<Point> {
+  icon.pieces.flat_map(piece => piece.outline + piece.holes.flat_map(hole => hole))
+}
