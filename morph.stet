@@ -104,6 +104,12 @@ pub fn Morph.at(self, now: Duration) -> Icon {
   claim if not @is_moving(now) { identical(result, @target) }
   claim result.points() <= @options.max_points
 
+  // No moment of a change is treated differently from the rest.
+  claim if @change is some(change) and now > change.start and @is_moving(now) {
+    elapsed = (now - change.start).float_seconds() / @options.duration.float_seconds()
+    identical(result, change.route.at(@options.easing.apply(elapsed)))
+  }
+
   if @change is some(change) and @is_moving(now) {
     if now <= change.start { return change.origin }
     elapsed = (now - change.start).float_seconds() / @options.duration.float_seconds()
@@ -118,5 +124,27 @@ fn Easing.apply(self, elapsed: F64) -> F64 {
   match self {
     :smooth => elapsed * elapsed * (3.0 - 2.0 * elapsed)
     :linear => elapsed
+  }
+}
+
+// Easing goes all the way, never turns back, and is at most half again as fast as the average.
+pub proof fn easing_never_leaps(easing: Easing, earlier: F64, later: F64) {
+  require 0.0 <= earlier <= later <= 1.0
+
+  claim easing.apply(0.0) == 0.0 and easing.apply(1.0) == 1.0
+  claim -1e-12 <= easing.apply(later) - easing.apply(earlier) <= 1.5 * (later - earlier) + 1e-12
+
+  if easing == :smooth {
+    step = later - earlier
+    slope = 3.0 * (earlier + later) - 2.0 * (earlier * earlier + earlier * later + later * later)
+    prove (easing.apply(later) - easing.apply(earlier) - step * slope).abs() <= 1e-13
+    prove (
+      slope - (1.5 - 1.5 * (earlier + later - 1.0) * (earlier + later - 1.0) - 0.5 * step * step)
+    ).abs() <= 1e-13
+    prove slope <= 1.5 + 2e-13
+    prove (
+      slope - (3.0 * earlier * (1.0 - earlier) + 3.0 * later * (1.0 - later) + step * step)
+    ).abs() <= 1e-13
+    prove slope >= -2e-13
   }
 }

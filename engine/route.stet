@@ -25,9 +25,31 @@ pub fn Route.at(self, fraction: F64) -> Icon {
     if @fits(limit) { result.points() <= limit }
   }
 
+  // Each part is played from its start to its end at one pace, within its own share of the way.
+  claim identical(result, match @opening {
+    none => @main.at(fraction)
+    some(opening) if fraction < opening.share =>
+      opening.tween.at(progress(fraction, 0.0, opening.share))
+    some(opening) => @main.at(progress(fraction, opening.share, 1.0))
+  })
+
   opening = @opening else return @main.at(fraction)
-  if fraction < opening.share { return opening.tween.at(fraction / opening.share) }
-  @main.at((fraction - opening.share) / (1.0 - opening.share))
+  if fraction < opening.share {
+    return opening.tween.at(progress(fraction, 0.0, opening.share))
+  }
+
+  @main.at(progress(fraction, opening.share, 1.0))
+}
+
+// Returns how much is done of the part of a route that lies between two fractions of the way.
+fn progress(fraction: F64, start: F64, end: F64) -> F64 { (fraction - start) / (end - start) }
+
+pub proof fn progress_is_steady(start: F64, end: F64, a: F64, b: F64) {
+  require 0.0 <= start <= a <= b <= end <= 1.0, end - start >= 1e-4
+
+  claim progress(start, start, end).abs() <= 1e-9
+  claim (progress(end, start, end) - 1.0).abs() <= 1e-9
+  claim (progress(b, start, end) - progress(a, start, end) - (b - a) / (end - start)).abs() <= 1e-9
 }
 
 // The detail that's flattened starts at 2^-10 of the shape's size, and doubles until there's room.
@@ -36,6 +58,9 @@ const finest_level = 10
 pub fn plan(visible: Icon, target: Icon, tolerance: F64, max_points: Int) -> Route {
   proved require visible.points() <= max_points and target.points() <= max_points
   claim result.fits(max_points)
+
+  // Neither part has to be played in an instant.
+  claim if result.opening is some(opening) { 1.0 / 1024.0 <= opening.share <= 0.5 }
 
   start = canonical(visible)
   direct = blend(simplify(start, tolerance), target)
