@@ -33,6 +33,16 @@ test "a piece with no partner shrinks, or grows, where it is" {
   expect canonical(blend(without, with_dot).at(0.25)) == canonical(expected)
 }
 
+test "a piece passes over a nearer sliver for a piece with its own area" {
+  bar = box(10.0, 2.0, 12.0, 22.0)
+  sliver = ring([(7.5, 2.0), (7.6, 2.0), (9.5, 22.0)])
+  other_bar = box(13.0, 2.0, 15.0, 22.0)
+
+  // The sliver shrinks where it is, and the bar slides over.
+  halfway = blend(solid([sliver, other_bar]), solid([bar])).at(0.5)
+  expect canonical(halfway).pieces.has(canonical(solid([box(11.5, 2.0, 13.5, 22.0)])).pieces[0])
+}
+
 test "holes pair by their place in the piece, however far it moves" {
   outline = box(0.0, 0.0, 10.0, 4.0)
   (left, right) = (box(1.0, 1.0, 3.0, 3.0), box(7.0, 1.0, 9.0, 3.0))

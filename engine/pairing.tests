@@ -1,5 +1,6 @@
 import random
 import ./samples { box, scribble }
+import ./shapes { ring }
 
 fn square(x: F64, side: F64) -> Footprint {
   Footprint.of(box(x - side / 2.0, -side / 2.0, x + side / 2.0, side / 2.0))
@@ -21,12 +22,38 @@ test "the best pair is given up if that's better for the rest" {
 
 expect partners([square(0.0, 1.0)], []) == [none]
 
+test "of rings with the same box, the partner is the one with the nearest area" {
+  sliver = ring([(0.0, 0.0), (8.0, 8.0), (3.0, 5.0)])
+  half = ring([(0.0, 0.0), (8.0, 8.0), (0.0, 8.0)])
+  many = [sliver, half, box(0.0, 0.0, 8.0, 8.0)].map(points => Footprint.of(points))
+  chosen = each(0..3)
+  expect partners(many, [many[chosen]]).find(some(0)) == chosen
+}
+
+// The model works from the rings themselves, and shares no measurement with the code. It returns
+// the four sides of a ring's box, and the side of a square that has the ring's area.
+fn model_lengths(points: Ring) -> List<F64> {
+  (xs, ys) = (points.map(point => point.x).sorted(), points.map(point => point.y).sorted())
+  strips = List.filled_by(points.size, i => {
+    (a, b) = (points[i], points[(i + 1) % points.size])
+    (b.x - a.x) * (a.y + b.y) / 2.0
+  })
+
+  [xs[0], ys[0], xs[xs.size - 1], ys[ys.size - 1], strips.sum().abs().sqrt()]
+}
+
+fn model_mismatch(a: Ring, b: Ring) -> F64 {
+  (first, second) = (model_lengths(a), model_lengths(b))
+  List.filled_by(first.size, i => (first[i] - second[i]).powi(2)).sum()
+}
+
 // Tries every way to give each of `few` its own one of `many`.
-fn least_total(many: [Footprint], few: [Footprint]) -> F64 {
+fn least_total(many: [Ring], few: [Ring]) -> F64 {
   first = few.first() else return 0.0
   var least = F64.infinity()
   for i, chosen in many {
-    least = min(least, mismatch(chosen, first) + least_total(many[..i] + many[i + 1..], few[1..]))
+    least =
+      min(least, model_mismatch(chosen, first) + least_total(many[..i] + many[i + 1..], few[1..]))
   }
 
   least
@@ -34,12 +61,14 @@ fn least_total(many: [Footprint], few: [Footprint]) -> F64 {
 
 test "no pairing has less mismatch" (seed: u64) {
   var rng = random.new(seed)
-  few = List.filled_by(rng.below(5), _ => Footprint.of(scribble(edit rng)))
-  many = List.filled_by(few.size + rng.below(3), _ => Footprint.of(scribble(edit rng)))
+  few = List.filled_by(rng.below(5), _ => scribble(edit rng))
+  many = List.filled_by(few.size + rng.below(3), _ => scribble(edit rng))
+  found =
+    partners(many.map(points => Footprint.of(points)), few.map(points => Footprint.of(points)))
   var total = 0.0, used = List<Int>()
-  for i, partner in partners(many, few) {
+  for i, partner in found {
     at = partner else continue
-    total += mismatch(many[i], few[at])
+    total += model_mismatch(many[i], few[at])
     used.push(at)
   }
 
