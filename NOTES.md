@@ -7,6 +7,10 @@
   limit is on all the points of one frame together.
 - Which gives way if an interruption can't keep both? Neither. The shape first sheds detail, in a
   smooth movement of its own, and then goes on to the new icon.
+- Does "avoid twisting" mean that an outline never crosses itself? It's taken to mean what rule 5
+  says. Straight paths with the least travel can still cross, as when the demo's check mark heads for
+  pause and is redirected to the radio button after 84ms. Ruling that out would take curved paths,
+  and more travel.
 
 ## Rules that must always hold
 1. An icon at rest is exactly the one that I supplied, point for point.
@@ -34,5 +38,6 @@
 - A time before the latest change shows the shape that the change began from.
 - An interruption may drop a piece or a hole that's smaller than the tolerance in every direction. A
   change from rest drops nothing that can be seen.
-- While moving, outlines run one way and holes the other, whichever way they were supplied.
+- After a change's first instant, and until it ends, outlines run one way and holes the other,
+  whichever way they were supplied.
 - A negative duration, or a tolerance that's negative or NaN, is the caller's mistake and panics.

@@ -75,8 +75,10 @@ These hold for every call that returns.
 - That calls return. Indexes are checked at run time.
 
 ## Limits
-Points move in straight lines, so between very different concave shapes an outline can briefly cross
-itself or one of its holes.
+Points move in straight lines, so a concave outline can cross itself or one of its holes during a
+change. Interruptions make that likelier, since a frame between two convex icons may be concave, and
+so may the parts of a split. With three quick clicks among all the demo's icons, an outline crossed
+itself in about one run in seven.
 
 A frame takes microseconds. `go_to` does the planning, which takes about 2 ms for outlines of 100
 points, up to 0.1 s for 1,000, and about 10 s for 10,000.

@@ -1,5 +1,6 @@
 import random
-import ./samples { box, round, scribble }
+import ./samples { box, round, scribble, tilted_polygon }
+import ./screen { crosses }
 import ./shapes { ring }
 
 // The model tries every walk from every pair of edges, and shares no geometry with the code.
@@ -118,33 +119,11 @@ test "a square becomes a triangle without leaning to one side" {
   })
 }
 
-fn crosses_itself(points: Ring) -> Bool {
-  for i, a in points {
-    b = points[(i + 1) % points.size]
-    for j, c in points[..i] {
-      d = points[j + 1]
-      if (b - a).cross(c - a) * (b - a).cross(d - a) < -1e-9
-          and (d - c).cross(a - c) * (d - c).cross(b - c) < -1e-9 {
-        return true
-      }
-    }
-  }
-
-  false
-}
-
-fn tilted_polygon(edit rng: random.Rng) -> Ring {
-  angle = rng.float() * 7.0
-  squash = 0.2 + rng.float()
-  round(rng.float() * 24.0, 0.0, 1.0 + rng.float() * 11.0, 3 + rng.below(20)).map(point => {
-    Point { x: point.x, y: point.y * squash }.rotate(Point { x: angle.cos(), y: angle.sin() })
-  })
-}
-
 test "one convex ring becomes another without crossing itself" (seed: u64) {
   var rng = random.new(seed)
   tracks = align(tilted_polygon(edit rng), tilted_polygon(edit rng))
   for step in 1..10 {
-    expect not crosses_itself(tracks.map(track => track.from.mix(track.to, F64(step) / 10.0)))
+    frame = tracks.map(track => track.from.mix(track.to, F64(step) / 10.0))
+    expect not crosses(frame, frame)
   }
 }

@@ -32,6 +32,15 @@ pub fn donut() -> Icon {
   }
 }
 
+// A random convex ring.
+pub fn tilted_polygon(edit rng: random.Rng) -> Ring {
+  angle = rng.float() * 7.0
+  squash = 0.2 + rng.float()
+  round(rng.float() * 24.0, 0.0, 1.0 + rng.float() * 11.0, 3 + rng.below(20)).map(point => {
+    Point { x: point.x, y: point.y * squash }.rotate(Point { x: angle.cos(), y: angle.sin() })
+  })
+}
+
 // A random ring on a small grid. These often repeat points, cross themselves, have no area and tie.
 pub fn scribble(edit rng: random.Rng) -> Ring {
   List.filled_by(3 + rng.below(5), _ => {

@@ -71,3 +71,19 @@ fn ring_sizes(icon: Icon) -> List<List<Int>> {
 pub fn all_points(icon: Icon) -> List<Point> {
   icon.pieces.flat_map(piece => piece.outline + piece.holes.flat_map(hole => hole))
 }
+
+// Says whether an edge of one ring passes through an edge of the other, which may be the same ring.
+pub fn crosses(ring: Ring, other: Ring) -> Bool {
+  for i, a in ring {
+    b = ring[(i + 1) % ring.size]
+    for j, c in other {
+      d = other[(j + 1) % other.size]
+      if (b - a).cross(c - a) * (b - a).cross(d - a) < -1e-9
+          and (d - c).cross(a - c) * (d - c).cross(b - c) < -1e-9 {
+        return true
+      }
+    }
+  }
+
+  false
+}
