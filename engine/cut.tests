@@ -14,6 +14,24 @@ test "a triangle is cut where the gap between two bars would be" {
   expect divide(triangle, [place(4.0, 0.0), place(0.0, 0.0)]) == [right, left]
 }
 
+test "the parts of a cut are as unequal as their places, side by side or one above the other" {
+  square = plain(box(0.0, 0.0, 8.0, 8.0))
+  columns = [box(0.0, 0.0, 1.0, 16.0), box(5.0, 0.0, 16.0, 16.0)]
+  expect divide(square, columns.map(points => Bounds.of(points)))
+    == [plain(box(0.0, 0.0, 1.5, 8.0)), plain(box(1.5, 0.0, 8.0, 8.0))]
+
+  rows = [box(0.0, 0.0, 16.0, 1.0), box(0.0, 5.0, 16.0, 16.0)]
+  expect divide(square, rows.map(points => Bounds.of(points)))
+    == [plain(box(0.0, 0.0, 8.0, 1.5)), plain(box(0.0, 1.5, 8.0, 8.0))]
+}
+
+test "a cut may pass through a corner" {
+  diamond = plain(ring([(4.0, 0.0), (8.0, 4.0), (4.0, 8.0), (0.0, 4.0)]))
+  left = plain(ring([(4.0, 0.0), (4.0, 8.0), (0.0, 4.0)]))
+  right = plain(ring([(4.0, 0.0), (8.0, 4.0), (4.0, 8.0)]))
+  expect cut_at(diamond, 4.0) == (left, right)
+}
+
 test "a square is cut into a grid, in the order of the places" {
   corners = [(4.0, 4.0), (0.0, 0.0), (0.0, 4.0), (4.0, 0.0)]
   parts = divide(plain(box(0.0, 0.0, 8.0, 8.0)), corners.map(((x, y)) => place(x, y)))

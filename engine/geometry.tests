@@ -1,3 +1,4 @@
+import ./samples { box }
 import ./shapes { ring }
 
 fn point(x: F64, y: F64) -> Point { Point { x, y } }
@@ -17,4 +18,10 @@ test "normalizing removes a box's position and size" {
   bounds = Bounds.of(ring([(10.0, 18.0), (16.0, 10.0), (12.0, 12.0)]))
   expect bounds.normalize(point(16.0, 18.0)) == point(0.3, 0.4)
   expect Bounds.of([point(1.0, 1.0)]).normalize(point(1.0, 1.0)) == point(0.0, 0.0)
+}
+
+test "a filled point is the one that's wanted, or else well clear of the nearest edge" {
+  (wanted_y, y) = each((2.0, 2.0), (-5.0, 1.0), (5.0, 3.0), (7.0, 9.0))
+  frame = Piece { outline: box(0.0, 0.0, 20.0, 12.0), holes: [box(1.0, 4.0, 19.0, 8.0)] }
+  expect filled_point_near(frame, point(10.0, wanted_y)) == point(10.0, y)
 }

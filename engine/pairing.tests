@@ -84,3 +84,21 @@ test "a piece splits into those that it covers, and not into one that's elsewher
 test "a piece that hasn't changed doesn't split" {
   expect groups([square(0.0, 2.0), square(0.0, 8.0)], [square(0.0, 8.0)]) == [[1]]
 }
+
+test "a piece splits from one that it overlaps, and not from one that it only touches" {
+  (x, y) = each((1.0, 0.0), (-1.0, 0.0), (0.0, 1.0), (0.0, -1.0))
+  (distance, group) = each((4.5, 2), (5.0, 1))
+
+  // The first is off to the other side, so the two together fit the host better than it does alone.
+  many = [(-3.0, 2.0), (distance, 1.0)].map(((along, half)) => {
+    Footprint.of(box(x * along - half, y * along - half, x * along + half, y * along + half))
+  })
+
+  expect groups(many, [square(0.0, 8.0)])[0].size == group
+}
+
+test "a piece that overlaps two others splits from the nearer" {
+  (x, host) = each((-0.5, 0), (0.5, 1))
+  many = [square(-6.0, 4.0), square(6.0, 4.0), square(x, 3.0)]
+  expect groups(many, [square(-4.0, 8.0), square(4.0, 8.0)])[host] == [Size(host), 2]
+}
