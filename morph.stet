@@ -36,6 +36,8 @@ pub data Options {
   max_points: Size = 1024,
 } where duration >= 0s and tolerance >= 0.0
 
+claim every options: Options { options.duration >= 0s and options.tolerance >= 0.0 }
+
 // One icon on the screen, and the change that it's making.
 pub type Morph { pub readonly options: Options, pub readonly target: Icon, change: Change? }
   claim @target.points() <= @options.max_points

@@ -1,7 +1,9 @@
 import random
 import ./engine/geometry { Bounds }
 import ./engine/samples { box, donut, doodle, pause, play, relisted, round, solid }
-import ./engine/screen { looks_like }
+import ./engine/screen { all_points, looks_like }
+
+expect Options {} == Options { duration: 300ms, easing: :smooth, tolerance: 0.01, max_points: 1024 }
 
 test "at rest, the output is the icon as it was supplied" {
   // This runs backward, has a point along an edge, and repeats its first point.
@@ -159,6 +161,17 @@ test "a long run of interruptions stays within the limit, and still looks like a
     frame = button.at(now)
     expect frame.point_count() <= 100
     expect not looks_like(solid([]), frame)
+  }
+}
+
+test "extreme times and durations give finite frames" {
+  longest = Duration.from_ms(Int.max_value())
+  times = [0s - longest, 0s, 5ms, longest]
+  var button = Morph.new(play(), Options { duration: each(1us, 300ms, longest) })
+  button.go_to(pause(), each(times))
+  button.go_to(donut(), each(times))
+  for time in times {
+    expect all_points(button.at(time)).all(point => point.is_finite())
   }
 }
 

@@ -15,6 +15,16 @@ test "a shape that has too much detail sheds some first" {
   expect route.at(0.5).point_count() <= 60
 }
 
+test "no detail is shed if a blend just fits, and only the finest if that makes room" {
+  circle = solid([round(12.0, 12.0, 10.0, 128)])
+  needed = blend(circle, donut()).point_count()
+  expect plan(circle, donut(), 0.0, needed).opening is none
+
+  route = plan(circle, donut(), 0.0, needed - 1)
+  expect route.opening?.share == 1.0 / 1024.0
+  expect route.main.at(0.0).pieces[0].outline.size >= 64
+}
+
 test "an icon that takes the whole limit grows after the old one has gone" {
   route = plan(pause(), donut(), 0.0, donut().point_count())
   expect route.at(0.25).pieces.size == 2
