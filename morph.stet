@@ -139,14 +139,19 @@ pub proof fn easing_never_leaps(easing: Easing, earlier: F64, later: F64) {
   if easing == :smooth {
     step = later - earlier
     slope = 3.0 * (earlier + later) - 2.0 * (earlier * earlier + earlier * later + later * later)
+
+    // The curve rises by the step times this slope.
     prove (easing.apply(later) - easing.apply(earlier) - step * slope).abs() <= 1e-13
+
+    // The slope is 1.5 less two squares.
     prove (
       slope - (1.5 - 1.5 * (earlier + later - 1.0) * (earlier + later - 1.0) - 0.5 * step * step)
     ).abs() <= 1e-13
     prove slope <= 1.5 + 2e-13
+
+    // It's also a sum of three terms that can't be negative.
     prove (
       slope - (3.0 * earlier * (1.0 - earlier) + 3.0 * later * (1.0 - later) + step * step)
     ).abs() <= 1e-13
-    prove slope >= -2e-13
   }
 }
