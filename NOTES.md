@@ -8,9 +8,9 @@
 - Which gives way if an interruption can't keep both? Neither. The shape first sheds detail, in a
   smooth movement of its own, and then goes on to the new icon.
 - Does "avoid twisting" mean that an outline never crosses itself? It's taken to mean what rule 5
-  says. Straight paths with the least travel can still cross, as when the demo's check mark heads for
-  pause and is redirected to the radio button after 84ms. Ruling that out would take curved paths,
-  and more travel.
+  says. Straight paths with the least travel can still cross, as when the demo's check mark heads
+  for pause and is redirected to the radio button after 84ms. Ruling that out would take curved
+  paths, and more travel.
 
 ## Rules that must always hold
 1. An icon at rest is exactly the one that I supplied, point for point.
@@ -33,8 +33,8 @@
 - Rings that cross themselves, have no area or repeat their first point are accepted.
 - A change that interrupts another takes the full duration, and its easing starts again.
 - An icon is the same as the target if it differs only in the direction or first point of its rings,
-  the order of its pieces and holes, or a point that's listed twice in a row. Asking for it starts no
-  change, and it's the newest listing that's shown at rest.
+  the order of its pieces and holes, or a point that's listed twice in a row. Asking for it starts
+  no change, and it's the newest listing that's shown at rest.
 - A time before the latest change shows the shape that the change began from.
 - An interruption may drop a piece or a hole that's smaller than the tolerance in every direction. A
   change from rest drops nothing that can be seen.

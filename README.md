@@ -60,19 +60,34 @@ These hold for every call that returns.
 - No frame has more than `max_points` points, after any number of interruptions. Planning counts
   the points of each route that it tries, and its last resort is proved to fit.
 - A change lasts exactly `duration`. At rest, the output is exactly the last icon that was accepted.
+- Asking for the target again alters no moving frame, nor when the change ends. That another listing
+  of it is recognized, and that a different icon isn't mistaken for it, is only tested.
 - At the instant of a change that takes any time, the output is exactly what was visible. That the
   following frames carry on from it is only tested.
+- A change has one part, or two if it first sheds detail or shrinks away. Within a part, nothing
+  leaps: easing never turns back or exceeds 1.5 times the average speed, each part is played at one
+  pace, and each point moves steadily along a straight line. These are proved one by one, allowing
+  for rounding, and the last for coordinates within ±1e6. Turning the time into a fraction, and that
+  the parts meet each other and the new icon, are only tested.
 - An icon is refused for just the reasons above, and a refusal changes nothing.
 
 ## What's only tested
-- The filled area just after an interruption is within `tolerance` of what it was, and just before
-  the end it's that of the new icon.
-- The frames in between don't depend on a ring's direction or first point, or on the order of
-  pieces and holes.
+- Just after an interruption, the filled area and its edges are within `tolerance` of what they
+  were, and finer detail has been dropped. Just before the end, the area is that of the new icon.
+- No point moves faster than a set limit, from a change's first moving frame until it's at rest.
+- The frames in between, and when they end, don't depend on a ring's direction or first point, or on
+  the order of pieces and holes.
 - Corners are kept, and the alignment and pairing are the best of all those that a brute-force
-  search finds.
+  search finds, by measurements of its own.
+- No outline crosses itself between any two of the demo's icons from rest, when a convex piece
+  splits or merges, after one interruption among the demo's convex icons, or after a dozen clicks
+  among play, pause and stop. That isn't true of all icons: see Limits.
 - Splitting, merging, growing and shrinking.
-- That calls return. Indexes are checked at run time.
+- That calls return.
+
+## What's checked at run time
+Some indexes and sums, and that `duration` and `tolerance` aren't negative. A check that fails
+panics.
 
 ## Limits
 Points move in straight lines, so a concave outline can cross itself or one of its holes during a
