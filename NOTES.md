@@ -26,8 +26,11 @@
   paired in the same way, by their place within their piece.
 - Travel is the sum of the squared distances that the points move, measured with the two outlines
   centered on each other at the same size.
-- An extra piece splits from, or merges with, one whose box it overlaps, if the group then fits that
-  box better. Otherwise, or if straight cuts can't separate the parts, it grows or shrinks in place.
+- An extra piece splits from, or merges with, the one whose filled area is nearest, among those
+  whose boxes it overlaps. That area has to be within the piece's own size of it, and the group has
+  to fit that box better than the partner alone does. Otherwise, or if straight cuts can't separate
+  the parts, it grows or shrinks in place.
+- If grouping every piece with its nearest fits better than starting from the pairs, that's used.
 - A hole with no partner closes toward a filled part of its piece.
 - An icon may have no pieces, which makes another appear or disappear.
 - Rings that cross themselves, have no area or repeat their first point are accepted.

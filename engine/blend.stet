@@ -20,19 +20,14 @@ pub fn blend(from: Icon, to: Icon) -> Tween {
 // Turns many pieces into as many or fewer. Those that are left over merge with a neighbor or
 // shrink.
 fn reduce(many: [Piece], few: [Piece]) -> Tween {
-  prints = footprints(many)
   var moves: List<MovingPiece?> = List.filled(many.size, none)
-  for host, group in groups(prints, footprints(few)) {
+  for host, group in groups(many, few) {
     // If the host can't be cut, the first of its group gets all of it.
-    parts = divide(few[host], group.map(i => prints[i].bounds)) else [few[host]]
+    parts = divide(few[host], group.map(i => Bounds.of(many[i].outline))) else [few[host]]
     for at, part in parts { moves[group[at]] = blend_pieces(many[group[at]], part) }
   }
 
   Tween { pieces: List.filled_by(many.size, i => moves[i] else shrink_piece(many[i])) }
-}
-
-fn footprints(pieces: [Piece]) -> List<Footprint> {
-  pieces.map(piece => Footprint.of(piece.outline))
 }
 
 fn blend_pieces(from: Piece, to: Piece) -> MovingPiece {

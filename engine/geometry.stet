@@ -108,6 +108,19 @@ pub fn filled_point_near(piece: Piece, wanted: Point) -> Point {
   candidates.min_by(point => (point - wanted).length_squared()) else wanted
 }
 
+// Returns the distance from a point to a piece's filled area, which is 0 inside it.
+pub fn gap_to_piece(point: Point, piece: Piece) -> F64 {
+  if crossing_heights(piece, point.x).count(y => y < point.y) % 2 == 1 { return 0.0 }
+  var least = F64.infinity()
+  for ring in piece.rings() {
+    for i, start in ring {
+      least = min(least, distance_to_edge(point, start, ring[(i + 1) % ring.size]))
+    }
+  }
+
+  least
+}
+
 // Returns the y of each place where a piece's edges cross the vertical line at `x`, in order.
 fn crossing_heights(piece: Piece, x: F64) -> List<F64> {
   var heights = List<F64>()

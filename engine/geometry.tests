@@ -25,3 +25,9 @@ test "a filled point is the one that's wanted, or else well clear of the nearest
   frame = Piece { outline: box(0.0, 0.0, 20.0, 12.0), holes: [box(1.0, 4.0, 19.0, 8.0)] }
   expect filled_point_near(frame, point(10.0, wanted_y)) == point(10.0, y)
 }
+
+test "the gap to a piece is 0 in its filled area, and otherwise reaches its nearest edge" {
+  (y, gap) = each((-5.0, 5.0), (2.0, 0.0), (5.0, 1.0), (10.0, 0.0), (15.0, 3.0))
+  frame = Piece { outline: box(0.0, 0.0, 20.0, 12.0), holes: [box(1.0, 4.0, 19.0, 8.0)] }
+  expect gap_to_piece(point(10.0, y), frame) == gap
+}

@@ -1,7 +1,7 @@
 // Decides which ring becomes which, by size and position.
 import graph
-import ./geometry { Bounds, signed_area }
-import ./shapes { Ring }
+import ./geometry { Bounds, filled_point_near, gap_to_piece, signed_area }
+import ./shapes { Piece, Ring }
 
 // What pairing knows about a ring.
 pub data Footprint { bounds: Bounds, area: F64 }
@@ -35,31 +35,88 @@ pub fn partners(many: [Footprint], few: [Footprint]) -> List<Size?> {
 
 // Returns the pieces of `many` that each of `few` should split into. The first is its partner, and
 // often that's the only one. A piece that's in no group has to grow from nothing.
-pub fn groups(many: [Footprint], few: [Footprint]) -> List<List<Size>> {
+pub fn groups(many: [Piece], few: [Piece]) -> List<List<Size>> {
   require many.size >= few.size
 
-  var found = List.filled(few.size, List<Size>())
-  for i, partner in partners(many, few) {
+  (parts, hosts) = (footprints(many), footprints(few))
+  nearest = many.map(piece => nearest_host(piece, few, hosts))
+  paired = trimmed(around_partners(nearest, parts, hosts), parts, hosts)
+
+  // A frame that's in parts may look less like any one of them than like the piece inside it, and
+  // so get the wrong partner. Leaving every piece with its nearest host then fits better.
+  in_place = by_place(nearest, parts, hosts) else return paired
+  placed = trimmed(in_place, parts, hosts)
+  if misfit(placed, parts, hosts) < misfit(paired, parts, hosts) { placed } else { paired }
+}
+
+// Gives each host its partner, and then the other parts that are nearest to it.
+fn around_partners(nearest: [Size?], parts: [Footprint], hosts: [Footprint]) -> List<List<Size>> {
+  var found = List.filled(hosts.size, List<Size>())
+  for i, partner in partners(parts, hosts) {
     if partner is some(host) {
       found[host].insert(0, i)
-    } else if nearest_host(many[i], few) is some(host) {
+    } else if nearest[i] is some(host) {
       found[host].push(i)
     }
-  }
-
-  // A piece that its partner already accounts for stays whole, like a radio button gaining its dot.
-  for host, edit group in found {
-    alone = box_mismatch(few[host].bounds, many[group[0]].bounds)
-    together = box_mismatch(few[host].bounds, Bounds.around(group.map(i => many[i].bounds)))
-    if together >= alone { group.truncate(1) }
   }
 
   found
 }
 
-// A piece can only split off from one that it overlaps.
-fn nearest_host(piece: Footprint, hosts: [Footprint]) -> Size? {
+// Gives each host the parts that are nearest to it, beginning with the one that's most like it.
+// Returns none if that leaves a host without any.
+fn by_place(nearest: [Size?], parts: [Footprint], hosts: [Footprint]) -> List<List<Size>>? {
+  var found = List.filled(hosts.size, List<Size>())
+  for i, choice in nearest {
+    if choice is some(host) { found[host].push(i) }
+  }
+
+  if found.any(group => group.is_empty()) { return none }
+  for host, edit group in found { group.sort_by(i => mismatch(parts[i], hosts[host])) }
+  found
+}
+
+// A piece that its partner already accounts for stays whole, like a radio button gaining its dot.
+fn trimmed(found: [List<Size>], parts: [Footprint], hosts: [Footprint]) -> List<List<Size>> {
+  List.filled_by(found.size, host => {
+    (group, bounds) = (found[host], hosts[host].bounds)
+    alone = box_mismatch(bounds, parts[group[0]].bounds)
+    if box_mismatch(bounds, box_of(group, parts)) < alone { group } else { [group[0]] }
+  })
+}
+
+// Measures how badly the groups fit their hosts. The areas of parts don't add up to that inside a
+// host's outline if it has holes, so a group of several is judged by its box alone.
+fn misfit(found: [List<Size>], parts: [Footprint], hosts: [Footprint]) -> F64 {
+  var total = 0.0
+  for host, group in found {
+    total += match group {
+      [only] => mismatch(hosts[host], parts[only])
+      else => box_mismatch(hosts[host].bounds, box_of(group, parts))
+    }
+  }
+
+  total
+}
+
+fn box_of(group: [Size], parts: [Footprint]) -> Bounds {
+  Bounds.around(group.map(i => parts[i].bounds))
+}
+
+fn footprints(pieces: [Piece]) -> List<Footprint> {
+  pieces.map(piece => Footprint.of(piece.outline))
+}
+
+// A piece can only split off from one whose box it overlaps. Among those, the filled areas decide,
+// since boxes can't tell a part of a frame from a part of what's inside it.
+fn nearest_host(piece: Piece, hosts: [Piece], prints: [Footprint]) -> Size? {
+  own = Footprint.of(piece.outline)
+  inside = filled_point_near(piece, own.bounds.center())
   indexes = List.filled_by(hosts.size, i => Size(i))
-  overlapping = indexes.filter(i => hosts[i].bounds.overlaps(piece.bounds))
-  overlapping.min_by(i => mismatch(piece, hosts[i]))
+  overlapping = indexes.filter(i => prints[i].bounds.overlaps(own.bounds))
+  gaps = overlapping.map(i => (i, gap_to_piece(inside, hosts[i])))
+  (host, gap) = try gaps.min_by(((i, gap)) => (gap, mismatch(own, prints[i])))
+
+  // A piece that's farther off than its own size, like a speck inside a frame, stays by itself.
+  if gap <= own.bounds.diagonal() { host } else { none }
 }

@@ -2,9 +2,11 @@ import random
 import ./samples { box, scribble }
 import ./shapes { ring }
 
-fn square(x: F64, side: F64) -> Footprint {
-  Footprint.of(box(x - side / 2.0, -side / 2.0, x + side / 2.0, side / 2.0))
+fn block(x: F64, side: F64) -> Piece {
+  Piece { outline: box(x - side / 2.0, -side / 2.0, x + side / 2.0, side / 2.0) }
 }
+
+fn square(x: F64, side: F64) -> Footprint { Footprint.of(block(x, side).outline) }
 
 test "pieces of one size pair by position" {
   many = [square(0.0, 2.0), square(10.0, 2.0), square(20.0, 2.0)]
@@ -77,12 +79,12 @@ test "no pairing has less mismatch" (seed: u64) {
 }
 
 test "a piece splits into those that it covers, and not into one that's elsewhere" {
-  many = [square(-3.0, 2.0), square(3.0, 3.0), square(20.0, 2.0)]
-  expect groups(many, [square(0.0, 8.0)]) == [[1, 0]]
+  many = [block(-3.0, 2.0), block(3.0, 3.0), block(20.0, 2.0)]
+  expect groups(many, [block(0.0, 8.0)]) == [[1, 0]]
 }
 
 test "a piece that hasn't changed doesn't split" {
-  expect groups([square(0.0, 2.0), square(0.0, 8.0)], [square(0.0, 8.0)]) == [[1]]
+  expect groups([block(0.0, 2.0), block(0.0, 8.0)], [block(0.0, 8.0)]) == [[1]]
 }
 
 test "a piece splits from one that it overlaps, and not from one that it only touches" {
@@ -91,14 +93,23 @@ test "a piece splits from one that it overlaps, and not from one that it only to
 
   // The first is off to the other side, so the two together fit the host better than it does alone.
   many = [(-3.0, 2.0), (distance, 1.0)].map(((along, half)) => {
-    Footprint.of(box(x * along - half, y * along - half, x * along + half, y * along + half))
+    Piece { outline: box(x * along - half, y * along - half, x * along + half, y * along + half) }
   })
 
-  expect groups(many, [square(0.0, 8.0)])[0].size == group
+  expect groups(many, [block(0.0, 8.0)])[0].size == group
 }
 
 test "a piece that overlaps two others splits from the nearer" {
   (x, host) = each((-0.5, 0), (0.5, 1))
-  many = [square(-6.0, 4.0), square(6.0, 4.0), square(x, 3.0)]
-  expect groups(many, [square(-4.0, 8.0), square(4.0, 8.0)])[host] == [Size(host), 2]
+  many = [block(-6.0, 4.0), block(6.0, 4.0), block(x, 3.0)]
+  expect groups(many, [block(-4.0, 8.0), block(4.0, 8.0)])[host] == [Size(host), 2]
+}
+
+test "a piece inside a frame splits from it only if it's within its own size of the frame" {
+  // The last piece is 2.83 from corner to corner, and the frame's inner edge is at 8.
+  (x, group) = each((5.2, 3), (5.1, 2))
+  frame = Piece { outline: block(0.0, 20.0).outline, holes: [block(0.0, 16.0).outline] }
+  halves = [box(-10.0, -10.0, 10.0, 0.0), box(-10.0, 0.0, 10.0, 10.0)]
+  many = halves.map(outline => Piece { outline }) + [block(x, 2.0)]
+  expect groups(many, [frame])[0].size == group
 }
