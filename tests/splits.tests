@@ -3,7 +3,7 @@ import morph { Icon, Morph, Piece, Point, Ring, ring }
 import random
 import ../demo/icons
 import ../engine/samples { box, relisted, round, solid }
-import ../engine/screen { longest_move }
+import ../engine/screen { longest_move, looks_like }
 
 // A radio button with a small dot.
 fn bullseye() -> Icon {
@@ -67,4 +67,40 @@ test "parts that already make up a frame stay still, whatever is inside it" (see
     button.go_to(relisted(to, edit rng), 0s)
     expect travel(button, 0s) <= 0.1 + 1e-9
   }
+}
+
+// Says whether all of one ring is to the left of all of another, or above it.
+fn is_before(a: Ring, b: Ring) -> Bool {
+  a.all(p => b.all(q => p.x <= q.x + 1e-9)) or a.all(p => b.all(q => p.y <= q.y + 1e-9))
+}
+
+// Says whether a straight line runs between every two pieces, all through a change from rest.
+fn stays_apart(from: Icon, to: Icon) -> Bool {
+  var button = Morph.new(from)
+  button.go_to(to, 0s)
+  for ms in 15..300 by 30 {
+    outlines = button.at(ms * 1ms).pieces.map(piece => piece.outline)
+    for i, a in outlines {
+      if not outlines[..i].all(b => is_before(a, b) or is_before(b, a)) { return false }
+    }
+  }
+
+  true
+}
+
+// Says whether a change from rest begins with all of the icon in one of its pieces.
+fn stays_whole(from: Icon, to: Icon) -> Bool {
+  var button = Morph.new(from)
+  button.go_to(to, 0s)
+  button.at(1us).pieces.any(piece => looks_like(from, Icon { pieces: [piece] }, 1e-6))
+}
+
+test "a square is cut between a bar and the two blocks below it" {
+  blocks = [box(2.0, 7.0, 22.0, 11.0), box(2.0, 13.0, 10.0, 17.0), box(14.0, 13.0, 22.0, 17.0)]
+  expect stays_apart(icons.stop(), solid(blocks))
+}
+
+test "a check mark isn't cut to become a ring and the triangle inside it" {
+  triangle = Piece { outline: ring([(10.0, 7.5), (16.0, 12.0), (10.0, 16.5)]) }
+  expect stays_whole(icons.check(), Icon { pieces: icons.radio_off().pieces + [triangle] })
 }
