@@ -104,3 +104,48 @@ test "a check mark isn't cut to become a ring and the triangle inside it" {
   triangle = Piece { outline: ring([(10.0, 7.5), (16.0, 12.0), (10.0, 16.5)]) }
   expect stays_whole(icons.check(), Icon { pieces: icons.radio_off().pieces + [triangle] })
 }
+
+// Returns boxes that straight cuts can separate, which lie between two corners.
+fn layout(low: Point, high: Point, count: Int, edit rng: random.Rng) -> List<Ring> {
+  if count == 1 {
+    (first, last) = (low.mix(high, 0.2 * rng.float()), high.mix(low, 0.2 * rng.float()))
+    return [box(first.x, first.y, last.x, last.y)]
+  }
+
+  cut = low.mix(high, between(0.1, 0.9, edit rng))
+  (end, start) = if rng.below(2) == 0 {
+    (Point { ..high, x: cut.x }, Point { ..low, x: cut.x })
+  } else {
+    (Point { ..high, y: cut.y }, Point { ..low, y: cut.y })
+  }
+
+  before = 1 + rng.below(count - 1)
+  first = layout(low, end, before, edit rng)
+  first + layout(start, high, count - before, edit rng)
+}
+
+test "parts that straight cuts can separate never run into each other" (seed: u64) {
+  var rng = random.new(seed)
+  square = solid([box(0.0, 0.0, 24.0, 24.0)])
+  parts = solid(layout(Point.zero(), Point { x: 24.0, y: 24.0 }, 2 + rng.below(7), edit rng))
+  expect stays_apart(square, parts) and stays_apart(parts, square)
+}
+
+test "a piece is never cut for parts that are one inside the other, or that cross" (seed: u64) {
+  var rng = random.new(seed)
+  (x, y) = (between(11.0, 13.0, edit rng), between(11.0, 13.0, edit rng))
+  (long, short) = (between(8.0, 11.0, edit rng), between(1.0, 4.0, edit rng))
+  frame = Piece { outline: round(x, y, long, 24), holes: [round(x, y, long - 1.0, 24)] }
+
+  // Shapes that are drawn around one center have boxes whose centers differ by rounding.
+  shift = between(-2.0, 2.0, edit rng) * F64(rng.below(2))
+  nested = Icon { pieces: [frame, Piece { outline: round(x + shift, y, short, 8) }] }
+  plus = solid([
+    box(x - long, y - short, x + long, y + short),
+    box(x - short, y - long, x + short, y + long),
+  ])
+
+  for from in [icons.check(), icons.cross(), icons.stop()] {
+    expect stays_whole(from, nested) and stays_whole(from, plus)
+  }
+}
