@@ -31,6 +31,8 @@
   to fit that box better than the partner alone does. Otherwise, or if straight cuts can't separate
   the parts, it grows or shrinks in place.
 - If grouping every piece with its nearest fits better than starting from the pairs, that's used.
+- A cut is vertical or horizontal, and goes where the parts' boxes overlap least. It can't separate
+  two sides if one covers 90% or more of the other's extent across the cut.
 - A hole with no partner closes toward a filled part of its piece.
 - An icon may have no pieces, which makes another appear or disappear.
 - Rings that cross themselves, have no area or repeat their first point are accepted.

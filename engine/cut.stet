@@ -9,14 +9,15 @@ pub fn divide(piece: Piece, places: [Bounds]) -> List<Piece>? {
   require not places.is_empty()
 
   if places.size == 1 { return [piece] }
-  centers = Bounds.of(places.map(place => place.center()))
-  spread = centers.high - centers.low
+  flipped = places.map(place => Bounds { low: flip(place.low), high: flip(place.high) })
+  (vertical, horizontal) = (best_border(places), best_border(flipped))
 
   // allow(may-not-terminate): each cut leaves at least one place on either side.
-  if spread.x >= spread.y { return divide_left_right(piece, places) }
+  if vertical is some(border) and not (horizontal is some(other) and other.rank() < border.rank()) {
+    return divide_left_right(piece, places, border.x)
+  }
 
-  flipped = places.map(place => Bounds { low: flip(place.low), high: flip(place.high) })
-  parts = try divide_left_right(flip_piece(piece), flipped)
+  parts = try divide_left_right(flip_piece(piece), flipped, (try horizontal).x)
   parts.map(flip_piece)
 }
 
@@ -27,8 +28,7 @@ fn flip_piece(piece: Piece) -> Piece {
   canonical_piece(Piece { outline: piece.outline.map(flip), holes })
 }
 
-fn divide_left_right(piece: Piece, places: [Bounds]) -> List<Piece>? {
-  border = try widest_gap(places.map(place => place.center().x).sorted())
+fn divide_left_right(piece: Piece, places: [Bounds], border: F64) -> List<Piece>? {
   left_places = places.filter(place => place.center().x <= border)
   right_places = places.filter(place => place.center().x > border)
 
@@ -46,16 +46,48 @@ fn divide_left_right(piece: Piece, places: [Bounds]) -> List<Piece>? {
   })
 }
 
-// Returns the number just before the widest gap in a sorted list, favoring gaps near its middle.
-// Returns none if the numbers are all equal.
-fn widest_gap(sorted: [F64]) -> F64? {
-  var border: F64? = none, widest = 0.0
+// A way to sort places into two sides: those whose centers are at `x` or to its left, and the rest.
+data Border {
+  x: F64,
+
+  // How much of the narrower side's width is also covered by the other side, from 0 to 1.
+  overlap: F64,
+
+  // The distance between the two sides' nearest centers, times the places on the smaller side.
+  room: F64,
+}
+
+// The best border sorts first. Parts that are cut where their places overlap would run into each
+// other, so that matters most.
+fn Border.rank(self) -> (F64, F64) { (@overlap, -@room) }
+
+// With more overlap than this, one side is as good as inside the other. It's well short of 1, so
+// that rounding can't decide for places that have the same center or line up along one edge.
+const max_overlap = 0.9
+
+// Returns none if the places aren't side by side.
+fn best_border(places: [Bounds]) -> Border? {
+  sorted = places.sorted_by(place => place.center().x)
+  (lefts, rights) = (boxes_so_far(sorted), boxes_so_far(sorted.reversed()).reversed())
+  var borders = List<Border>()
   for i in 1..sorted.size {
-    width = (sorted[i] - sorted[i - 1]) * F64(min(i, sorted.size - i))
-    if width > widest { (border, widest) = (sorted[i - 1], width) }
+    (x, next_x) = (sorted[i - 1].center().x, sorted[i].center().x)
+    (left, right) = (lefts[i - 1], rights[i])
+    common = left.high.x - right.low.x
+    narrower = min(left.high.x - left.low.x, right.high.x - right.low.x)
+    if x == next_x or common >= narrower * max_overlap { continue }
+    overlap = if common > 0.0 { common / narrower } else { 0.0 }
+    borders.push(Border { x, overlap, room: (next_x - x) * F64(min(i, sorted.size - i)) })
   }
 
-  border
+  borders.min_by(border => border.rank())
+}
+
+// Returns the box around the first place, then around the first two, and so on.
+fn boxes_so_far(places: [Bounds]) -> List<Bounds> {
+  var boxes = List<Bounds>()
+  for place in places { boxes.push(Bounds.around([boxes.last() else place, place])) }
+  boxes
 }
 
 // How many other lines are tried, if a piece can't be cut where it's wanted.

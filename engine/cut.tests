@@ -73,6 +73,12 @@ test "places with one center can't be told apart" {
   expect divide(plain(box(0.0, 0.0, 8.0, 8.0)), [outer, place(0.0, 0.0)]) is none
 }
 
+test "places that overlap still get a part each, unless one all but covers the other" {
+  (x, is_cut) = each((1.0, true), (0.21, true), (0.19, false))
+  parts = divide(plain(box(0.0, 0.0, 8.0, 8.0)), [place(0.0, 0.0), place(x, 0.0)])
+  expect (parts is not none) == is_cut
+}
+
 test "the parts fill the same area as the piece" (seed: u64) {
   var rng = random.new(seed)
   for piece in doodle(edit rng).pieces {
