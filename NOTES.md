@@ -8,9 +8,15 @@
 - Which gives way if an interruption can't keep both? Neither. The shape first sheds detail, in a
   smooth movement of its own, and then goes on to the new icon.
 - Does "avoid twisting" mean that an outline never crosses itself? It's taken to mean what rule 5
-  says. Straight paths with the least travel can still cross, as when the demo's check mark heads
-  for pause and is redirected to the radio button after 84ms. Ruling that out would take curved
-  paths, and more travel.
+  says. Straight paths with the least travel can still cross, as when a left arrow becomes a right
+  arrow, or the demo's check mark heads for pause and is redirected to the radio button after 84ms.
+  Ruling that out would take curved paths, and more travel.
+- May a hole leave its piece during a change? It can, and it's then drawn as a blot, as when the
+  demo's window becomes the check mark. Closing the holes before the outline moves would avoid that,
+  but such changes would then take two visible steps.
+- Should a change that's taken back retrace its steps? It's planned like any other, so the parts of
+  a split may merge in another way. Playing it backward would be exact, but only on a return to the
+  icon that it left.
 
 ## Rules that must always hold
 1. An icon at rest is exactly the one that I supplied, point for point.

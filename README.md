@@ -77,12 +77,14 @@ These hold for every call that returns.
 - No point moves faster than a set limit, from a change's first moving frame until it's at rest.
 - The frames in between, and when they end, don't depend on a ring's direction or first point, or on
   the order of pieces and holes.
-- Corners are kept, and the alignment and pairing are the best of all those that a brute-force
-  search finds, by measurements of its own.
+- Corners are kept, and the alignment and the one-to-one pairing are the best of all those that a
+  brute-force search finds, by measurements of its own.
 - No outline crosses itself between any two of the demo's icons from rest, when a convex piece
   splits or merges, after one interruption among the demo's convex icons, or after a dozen clicks
   among play, pause and stop. That isn't true of all icons: see Limits.
-- Splitting, merging, growing and shrinking.
+- Splitting, merging, growing and shrinking. The parts of a square stay apart if straight cuts can
+  separate them, and a piece isn't cut for parts that are one inside the other.
+- A change that's taken back at once hardly moves the icon, for a sample of icons: see Limits.
 - That calls return.
 
 ## What's checked at run time
@@ -90,10 +92,21 @@ Some indexes and sums, and that `duration` and `tolerance` aren't negative. A ch
 panics.
 
 ## Limits
-Points move in straight lines, so a concave outline can cross itself or one of its holes during a
-change. Interruptions make that likelier, since a frame between two convex icons may be concave, and
-so may the parts of a split. With three quick clicks among all the demo's icons, an outline crossed
-itself in about one run in seven.
+Points move in straight lines, so rings can cross during a change. An outline can cross itself, as
+when a left arrow becomes a right arrow. Two holes can cross each other, and a hole can leave its
+piece, where it's drawn as a blot, as when a window becomes a letter C. Concave outlines are the
+usual cause, but a thin convex ring can do it too. Among 49 ordinary icons, about one change in 17
+showed a crossing, from rest.
+
+Interruptions make that likelier, since a frame between two convex icons may be concave, and so may
+the parts of a split. With three quick clicks among all the demo's icons, an outline crossed itself
+in 10 to 15% of runs.
+
+A change that's taken back is planned afresh, and not played backward. Rarely, the parts of a split
+then don't go back the way they came, as when a letter C has begun to split into nine squares.
+
+Pairing is accurate to about nine digits, so keep an icon's pieces together. One that's 100,000
+times farther away than the others are from each other can make them pair wrongly.
 
 A frame takes microseconds. `go_to` does the planning, which takes about 2 ms for outlines of 100
 points, up to 0.1 s for 1,000, and about 10 s for 10,000.
