@@ -1,33 +1,36 @@
 # Notes
 
 ## Open questions about the spec
-- Are icons filled or stroked? The spec says "polygons with holes", so they're taken to be filled.
-  A caller who strokes them will see the cut appear when a piece starts to split.
-- What are the tolerance and the point limit? The spec gives no numbers, so both are options. The
-  limit is on all the points of one frame together.
-- Which gives way if an interruption can't keep both? Neither. The shape first sheds detail, in a
-  smooth movement of its own, and then goes on to the new icon.
-- Does "avoid twisting" mean that an outline never crosses itself? It's taken to mean what rule 5
-  says. Straight paths with the least travel can still cross, as when a left arrow becomes a right
-  arrow, or the demo's check mark heads for pause and is redirected to the radio button after 84ms.
-  Ruling that out would take curved paths, and more travel.
-- May a hole leave its piece during a change? It can, and it's then drawn as a blot, as when the
-  demo's window becomes the check mark. Closing the holes before the outline moves would avoid that,
-  but such changes would then take two visible steps.
-- Should a change that's taken back retrace its steps? It's planned like any other, so the parts of
-  a split may merge in another way. Playing it backward would be exact, but only on a return to the
-  icon that it left.
+- Is a piece "the same, and in the same place" if it differs by rounding? It's taken to be, if every
+  corner is within 0.5% of the diagonal of its box. Otherwise a square frame that's off by 0.01
+  would spin along with the arrow inside it.
+- Is a point in the middle of a straight edge a corner? It's taken to be, so a shape that has one
+  isn't a turned copy of a shape that doesn't.
+- Which gives way if the smallest angle that fits would bend a shape that a larger one keeps? With
+  close corners, as on a disc with an arrow for a hole, the disc also fits a corner or two short of
+  the arrow's angle. Rule 7 wins: a fit gives way to one that's twice as close, if that's only a few
+  degrees farther, or if the first is off by more than 1%.
 
 ## Rules that must always hold
 1. An icon at rest is exactly the one that I supplied, point for point.
 2. The icon never jumps. A change starts from what's on the screen, within my tolerance, and ends
    on the new icon.
 3. No frame has more points than my limit, however often I interrupt.
-4. It makes no difference which way round I listed an outline.
-5. Outlines don't twist: they keep their corners, and their points travel as little as they can.
+4. It makes no difference which way round I listed an outline. Whether an icon turns, and which way,
+   never depends on how I listed it.
+5. Outlines don't twist: they keep their corners, and unless they turn, their points travel as
+   little as they can.
 6. An icon that's refused changes nothing.
+7. What turns keeps its shape in every frame, however often I redirect it among its turned copies.
+   Only its angle, size and place change, apart from the small differences between the copies.
 
 ## Other rules
+- A turn's angle and scale are those of the least-squares fit of the corners. An angle that moves no
+  corner by more than 0.5% of the box's diagonal counts as none.
+- A piece is paired one to one if it neither splits nor merges. That includes one that would have
+  split, but can't be cut.
+- If the point limit makes the other pieces shed detail or shrink away, a piece that turns alone
+  still keeps all of its points, and takes the whole duration.
 - Pieces are paired by their bounding boxes and areas, and as many are paired as can be. Holes are
   paired in the same way, by their place within their piece.
 - Travel is the sum of the squared distances that the points move, measured with the two outlines
@@ -47,8 +50,8 @@
   the order of its pieces and holes, or a point that's listed twice in a row. Asking for it starts
   no change, and it's the newest listing that's shown at rest.
 - A time before the latest change shows the shape that the change began from.
-- An interruption may drop a piece or a hole that's smaller than the tolerance in every direction. A
-  change from rest drops nothing that can be seen.
+- An interruption may drop a piece or a hole that's smaller than the tolerance in every direction,
+  unless it turns. A change from rest drops nothing that can be seen.
 - After a change's first instant, and until it ends, outlines run one way and holes the other,
-  whichever way they were supplied.
+  whichever way they were supplied. A ring that turns, and has next to no area, may run either way.
 - A negative duration, or a tolerance that's negative or NaN, is the caller's mistake and panics.
