@@ -32,6 +32,42 @@ pub fn donut() -> Icon {
   }
 }
 
+// An arrow whose tip is at (4, 12).
+pub fn left_arrow() -> Ring {
+  ring([
+    (20.0, 11.0),
+    (7.83, 11.0),
+    (13.42, 5.41),
+    (12.0, 4.0),
+    (4.0, 12.0),
+    (12.0, 20.0),
+    (13.41, 18.59),
+    (7.83, 13.0),
+    (20.0, 13.0),
+  ])
+}
+
+pub fn with_each_point(icon: Icon, change: fn(Point) -> Point) -> Icon {
+  var changed = copy icon
+  for edit piece in changed.pieces {
+    for edit point in piece.outline { point = change(point) }
+    for edit hole in piece.holes {
+      for edit point in hole { point = change(point) }
+    }
+  }
+
+  changed
+}
+
+// Turns an icon clockwise and scales it, both about (12, 12), and then shifts it.
+pub fn turned(icon: Icon, degrees: F64, scale: F64 = 1.0, shift: Point = Point.zero()) -> Icon {
+  (cos, sin) = (degrees.to_radians().cos() * scale, degrees.to_radians().sin() * scale)
+  with_each_point(icon, point => {
+    (x, y) = (point.x - 12.0, point.y - 12.0)
+    Point { x: 12.0 + x * cos - y * sin, y: 12.0 + x * sin + y * cos } + shift
+  })
+}
+
 // A random convex ring.
 pub fn tilted_polygon(edit rng: random.Rng) -> Ring {
   angle = rng.float() * 7.0

@@ -1,0 +1,193 @@
+// Lays one shape over another at a given angle, and finds which corner lands on which.
+import ./shapes { Piece, Point, Ring }
+import ./tween { MovingPiece, Track, Tween }
+
+// The center and the unit that a shape is measured by, so that its place and size don't matter.
+pub data Frame { center: Point, radius: F64 }
+
+// The center is the mean of the corners, which doesn't depend on which will land on which. Returns
+// none if the corners are all in one place.
+pub fn Frame.of(pieces: [Piece]) -> Frame? {
+  points = corners(pieces)
+  first = try points.first()
+  var total = Point.zero()
+  for point in points { total += point - first }
+  center = first + total / F64(points.size)
+  radius = try points.map(point => (point.x - center.x).hypot(point.y - center.y)).max()
+  if radius == 0.0 { none } else { Frame { center, radius } }
+}
+
+pub fn Frame.measure(self, point: Point) -> Point { (point - @center) / @radius }
+
+pub fn corners(pieces: [Piece]) -> List<Point> {
+  var points = List<Point>()
+  for piece in pieces {
+    points.extend(piece.outline)
+    for hole in piece.holes { points.extend(hole) }
+  }
+
+  points
+}
+
+// One ring of a shape. `outline` is the position of its piece's outline, which its holes follow.
+data Loop { supplied: Ring, measured: Ring, center: Point, outline: Size, hole_count: Size? }
+
+fn Loop.of(ring: Ring, frame: Frame, outline: Size, hole_count: Size?) -> Loop {
+  measured = ring.map(point => frame.measure(point))
+  var total = Point.zero()
+  for point in measured { total += point }
+  Loop { supplied: ring, measured, center: total / F64(ring.size), outline, hole_count }
+}
+
+fn loops(pieces: [Piece], frame: Frame) -> List<Loop> {
+  var found = List<Loop>()
+  for piece in pieces {
+    outline = found.size
+    found.push(Loop.of(piece.outline, frame, outline, piece.holes.size))
+    for hole in piece.holes { found.push(Loop.of(hole, frame, outline, none)) }
+  }
+
+  found
+}
+
+pub type Overlay { from: List<Loop>, to: List<Loop> }
+
+pub fn Overlay.new(from: [Piece], from_frame: Frame, to: [Piece], to_frame: Frame) -> Overlay {
+  require from.size == to.size
+
+  Overlay { from: loops(from, from_frame), to: loops(to, to_frame) }
+}
+
+// Turns and scales `to` by `spin`, as `Point.rotate` does. If each of its corners then lands within
+// `slack` of its own corner of `from`, piece on piece and hole on hole, returns their tracks.
+pub fn Overlay.lay(self, spin: Point, slack: F64) -> Tween? {
+  var landings = List<List<Landing>>()
+  for ring in 0..@to.size {
+    landings.push(@landings_of(ring, spin, slack))
+    if landings[ring].is_empty() { return none }
+  }
+
+  var options = List<List<(Size, MovingPiece)>>()
+  for ring, own in @to {
+    if own.hole_count is none { continue }
+    options.push(landings[ring].filter_map(outline => {
+      (outline.from, try @with_holes(outline, landings))
+    }))
+  }
+
+  chosen = try assign(options.map(row => row.map(option => option.0)))
+  Tween { pieces: List.filled_by(options.size, i => options[i][chosen[i]].1) }
+}
+
+// Returns the rings of `from` that one of `to` lands on, closest first.
+fn Overlay.landings_of(self, to: Size, spin: Point, slack: F64) -> List<Landing> {
+  own = @to[to]
+  center = own.center.rotate(spin)
+  var found = List<Landing>()
+  for from, other in @from {
+    if (other.center - center).length_squared() > slack * slack { continue }
+    if other.measured.size != own.measured.size or other.hole_count != own.hole_count { continue }
+    (shift, miss) = best_shift(other.measured, own.measured, spin, slack) else continue
+    found.push(Landing { from, to, shift, miss })
+  }
+
+  found.sort_by(landing => landing.miss)
+  found
+}
+
+// Returns the tracks of a piece whose outline has landed, if its holes land on that piece's holes.
+fn Overlay.with_holes(self, outline: Landing, landings: [List<Landing>]) -> MovingPiece? {
+  options = List.filled_by(try @to[outline.to].hole_count, i => {
+    landings[outline.to + 1 + i].filter(hole => @from[hole.from].outline == outline.from)
+  })
+
+  chosen = try assign(options.map(row => row.map(hole => hole.from)))
+  MovingPiece {
+    outline: @tracks(outline),
+    holes: List.filled_by(options.size, i => @tracks(options[i][chosen[i]])),
+  }
+}
+
+fn Overlay.tracks(self, landing: Landing) -> List<Track> {
+  (from, to) = (@from[landing.from].supplied, @to[landing.to].supplied)
+  List.filled_by(to.size, i => Track { from: from[landing.shift.apply(i, to.size)], to: to[i] })
+}
+
+// One ring on another. `miss` is the square of the farthest that a corner is off.
+data Landing { from: Size, to: Size, shift: Shift, miss: F64 }
+
+// Corner i of one ring lands on corner `start + step * i` of the other.
+data Shift { start: Int, step: Int }
+
+fn Shift.apply(self, corner: Int, size: Int) -> Int { (@start + @step * corner).floor_mod(size) }
+
+// Returns the closest way in which one ring lands on another, and its miss.
+fn best_shift(from: Ring, to: Ring, spin: Point, slack: F64) -> (Shift, F64)? {
+  first = to[0].rotate(spin)
+  var starts = List<(Int, F64)>()
+  for i, corner in from {
+    miss = (corner - first).length_squared()
+    if miss <= slack * slack { starts.push((i, miss)) }
+  }
+
+  starts.sort_by(start => start.1)
+
+  // Canonical rings run the same way, unless they have so little area that rounding decides.
+  for step in [1, -1] {
+    var best: Shift? = none, least = slack * slack
+    for (start, _) in starts {
+      shift = Shift { start, step }
+      miss = miss_within(from, to, spin, shift, least) else continue
+      if best is none or miss < least { (best, least) = (some(shift), miss) }
+    }
+
+    if best is some(shift) { return (shift, least) }
+  }
+
+  none
+}
+
+// Returns the square of the farthest that a corner is off, or none if that's more than `limit`.
+fn miss_within(from: Ring, to: Ring, spin: Point, shift: Shift, limit: F64) -> F64? {
+  var worst = 0.0
+  for i, corner in to {
+    worst = max(worst, (from[shift.apply(i, to.size)] - corner.rotate(spin)).length_squared())
+    if worst > limit { return none }
+  }
+
+  worst
+}
+
+// Chooses an item from each row, with none chosen twice, and returns their positions in the rows.
+// Rows get their first items if those all differ. Otherwise earlier choices make way (Kuhn's
+// algorithm), since rings can be closer together than the slack.
+fn assign(rows: [List<Size>]) -> List<Size>? {
+  var holders = Map<Size, Size>(), chosen = List.filled(rows.size, Size(0))
+  for row in 0..rows.size {
+    var asked = Set<Size>()
+    if not make_way(rows, row, edit holders, edit chosen, edit asked) { return none }
+  }
+
+  chosen
+}
+
+fn make_way(
+  rows: [List<Size>],
+  row: Size,
+  edit holders: Map<Size, Size>,
+  edit chosen: List<Size>,
+  edit asked: Set<Size>,
+) -> Bool {
+  asked.add(row)
+
+  // allow(may-not-terminate): no row is asked twice.
+  at = rows[row].find_where(item => not holders.has(item)) else rows[row].find_where(item => {
+    holders.get(item) is some(holder)
+      and not asked.has(holder)
+      and make_way(rows, holder, edit holders, edit chosen, edit asked)
+  })
+
+  chosen[row] = at else return false
+  holders[rows[row][chosen[row]]] = row
+  true
+}
