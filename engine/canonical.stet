@@ -11,8 +11,11 @@ pub fn canonical(icon: Icon) -> Icon {
   claim result.points() <= icon.points()
 
   pieces = icon.pieces.map(canonical_piece)
-  Icon { pieces: pieces.sorted_by(piece => piece.rings().map(sort_key)) }
+  Icon { pieces: pieces.sorted_by(piece_key) }
 }
+
+// Canonical pieces are listed in the order of their keys.
+pub fn piece_key(piece: Piece) -> List<List<(F64, F64)>> { piece.rings().map(sort_key) }
 
 // Says whether two icons differ, if at all, only in how they're listed.
 pub fn is_same_icon(a: Icon, b: Icon) -> Bool {
