@@ -34,6 +34,9 @@ pub data Options {
 
   // The most points that one frame may have, in all its outlines and holes together.
   max_points: Size = 1024,
+
+  // Whether a shape that's only the old one turned, scaled or moved keeps its shape and turns.
+  turning: Bool = true,
 } where duration >= 0s and tolerance >= 0.0
 
 claim every options: Options { options.duration >= 0s and options.tolerance >= 0.0 }
@@ -89,7 +92,7 @@ pub fn Morph.go_to(edit self, icon: Icon, now: Duration) fails Problem {
     // Only interruptions pile up points, so an icon that's at rest keeps all of its corners.
     tolerance = if @is_moving(now) { @options.tolerance } else { 0.0 }
     origin = @at(now)
-    route = plan(origin, icon, tolerance, @options.max_points)
+    route = plan(origin, icon, tolerance, @options.max_points, @options.turning)
     @change = Change { start: now, origin, route }
   }
 

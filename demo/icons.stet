@@ -28,6 +28,54 @@ pub fn check() -> Icon {
   solid([ring([(3.5, 13.0), (5.0, 11.5), (9.0, 15.5), (19.0, 5.5), (20.5, 7.0), (9.0, 18.5)])])
 }
 
+pub fn left() -> Icon {
+  solid([
+    ring([
+      (20.0, 11.0),
+      (7.83, 11.0),
+      (13.42, 5.41),
+      (12.0, 4.0),
+      (4.0, 12.0),
+      (12.0, 20.0),
+      (13.41, 18.59),
+      (7.83, 13.0),
+      (20.0, 13.0),
+    ]),
+  ])
+}
+
+pub fn up() -> Icon {
+  solid([
+    ring([
+      (4.0, 12.0),
+      (5.41, 13.41),
+      (11.0, 7.83),
+      (11.0, 20.0),
+      (13.0, 20.0),
+      (13.0, 7.83),
+      (18.58, 13.42),
+      (20.0, 12.0),
+      (12.0, 4.0),
+    ]),
+  ])
+}
+
+pub fn right() -> Icon {
+  solid([
+    ring([
+      (12.0, 4.0),
+      (10.59, 5.41),
+      (16.17, 11.0),
+      (4.0, 11.0),
+      (4.0, 13.0),
+      (16.17, 13.0),
+      (10.59, 18.59),
+      (12.0, 20.0),
+      (20.0, 12.0),
+    ]),
+  ])
+}
+
 pub fn star() -> Icon {
   solid([
     List.filled_by(10, i => {

@@ -5,18 +5,22 @@
 // shape's finest detail, which takes no new points and frees some for the rest of the way.
 import ./blend { blend }
 import ./canonical { canonical }
+import ./fit { turn_between }
 import ./geometry { Bounds }
 import ./shapes { Icon }
 import ./simplify { flatten, simplify }
+import ./turn { Turn }
 import ./tween { Tween, shrink_piece }
 
-pub data Route { opening: Opening? = none, main: Tween }
+// The turns take the whole way. The other pieces follow the opening, and then `main`.
+pub data Route { turns: List<Turn> = [], opening: Opening? = none, main: Tween }
 
 // `share` is the part of the route that the opening takes, which is more than 0 and less than 1.
 pub data Opening { tween: Tween, share: F64 }
 
 pub spec fn Route.fits(self, limit: Int) -> Bool {
-  @main.points() <= limit and if @opening is some(opening) { opening.tween.points() <= limit }
+  room = limit - @turns.sum(turn => turn.ends.points())
+  @main.points() <= room and if @opening is some(opening) { opening.tween.points() <= room }
 }
 
 // Returns the shape at a fraction of the way, from 0 to 1.
@@ -25,6 +29,18 @@ pub fn Route.at(self, fraction: F64) -> Icon {
     if @fits(limit) { result.points() <= limit }
   }
 
+  claim identical(
+    result.pieces,
+    @others_at(fraction).pieces + @turns.flat_map(turn => turn.at(fraction).pieces),
+  )
+
+  var icon = @others_at(fraction)
+  for turn in @turns { icon.pieces.append(turn.at(fraction).pieces) }
+  icon
+}
+
+// Returns the pieces that don't turn.
+fn Route.others_at(self, fraction: F64) -> Icon {
   // Each part is played from its start to its end at one pace, within its own share of the way.
   claim identical(result, match @opening {
     none => @main.at(fraction)
@@ -55,7 +71,7 @@ pub proof fn progress_is_steady(start: F64, end: F64, a: F64, b: F64) {
 // The detail that's flattened starts at 2^-10 of the shape's size, and doubles until there's room.
 const finest_level = 10
 
-pub fn plan(visible: Icon, target: Icon, tolerance: F64, max_points: Int) -> Route {
+pub fn plan(visible: Icon, target: Icon, tolerance: F64, max_points: Int, may_turn: Bool) -> Route {
   proved require visible.points() <= max_points and target.points() <= max_points
   claim result.fits(max_points)
 
@@ -63,6 +79,11 @@ pub fn plan(visible: Icon, target: Icon, tolerance: F64, max_points: Int) -> Rou
   claim if result.opening is some(opening) { 1.0 / 1024.0 <= opening.share <= 0.5 }
 
   start = canonical(visible)
+  if may_turn and turn_between(start.pieces, canonical(target).pieces) is some(turn) {
+    if turn.ends.point_count() > max_points { panic("a turn adds no points") }
+    return Route { turns: [turn], main: Tween { pieces: [] } }
+  }
+
   direct = blend(simplify(start, tolerance), target)
   if direct.point_count() <= max_points { return Route { main: direct } }
 

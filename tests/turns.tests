@@ -1,0 +1,143 @@
+// What turns, and how, in the frames that a caller gets.
+import morph { Easing, Icon, Morph, Options, Piece, Point, Ring, ring }
+import random
+import ../demo/icons { check, left, pause, play, right, up }
+import ../engine/blend { blend }
+import ../engine/samples { box, doodle, relisted, round, solid, turned, with_each_point }
+import ../engine/screen { all_points }
+
+const linear = Options { easing: :linear }
+
+fn change(from: Icon, to: Icon, options: Options = linear) -> Morph {
+  var button = Morph.new(from, options)
+  button.go_to(to, 0s)
+  button
+}
+
+fn has_corner(icon: Icon, x: F64, y: F64) -> Bool {
+  all_points(icon).any(point => (point - Point { x, y }).length() <= 0.02)
+}
+
+// Says whether two icons have the same corners, to within 0.02.
+fn matches(frame: Icon, expected: Icon) -> Bool {
+  frame.point_count() == expected.point_count()
+    and all_points(expected).all(point => has_corner(frame, point.x, point.y))
+    and all_points(frame).all(point => has_corner(expected, point.x, point.y))
+}
+
+test "left turns a quarter clockwise to up" {
+  halfway = change(left(), up()).at(150ms)
+  expect has_corner(halfway, 6.34, 6.34) and matches(halfway, turned(left(), 45.0))
+  expect has_corner(change(left(), up(), Options {}).at(75ms), 4.24, 10.06)
+}
+
+test "left and right swing to and fro, at any limit and however they're listed" {
+  above = has_corner(change(left(), right()).at(150ms), 12.0, 4.0)
+  expected = turned(left(), if above { 90.0 } else { -90.0 })
+  options = Options { ..linear, max_points: each(9, 1024) }
+  var rng = random.new(u64(each(0..20)))
+  for (from, to) in [(left(), right()), (right(), left())] {
+    button = change(relisted(from, edit rng), relisted(to, edit rng), options)
+    expect matches(button.at(150ms), expected)
+  }
+}
+
+test "a redirected arrow turns on from where it is, by the smallest angle" {
+  (target, x, y) = each((right(), 14.07, 4.27), (left(), 4.27, 9.93))
+  var button = change(left(), up())
+  button.go_to(target, 100ms)
+  expect has_corner(button.at(250ms), x, y)
+}
+
+test "an arrow that's redirected to something else changes from what's visible" {
+  var button = change(left(), up(), Options { ..linear, tolerance: 0.0 })
+  visible = button.at(100ms)
+  button.go_to(pause(), 100ms)
+  expect button.at(250ms) == blend(visible, pause()).at(0.5)
+}
+
+// Returns the distances between a ring's corners, from the shortest to the longest.
+fn spans(points: Ring) -> List<F64> {
+  points.flat_map(a => points.map(b => (a - b).length())).sorted()
+}
+
+fn is_near(a: [F64], b: [F64], tolerance: F64) -> Bool {
+  a.size == b.size and List.filled_by(a.size, i => (a[i] - b[i]).abs()).all(gap => gap <= tolerance)
+}
+
+test "a disc with an arrow for a hole keeps its shape through a dozen clicks" (seed: u64) {
+  var rng = random.new(seed)
+  discs = [left(), up(), right()].map(arrow => Icon {
+    pieces: [Piece { outline: round(12.0, 12.0, 10.0, 200), holes: [arrow.pieces[0].outline] }],
+  })
+
+  var button = Morph.new(discs[0], linear), chosen = 0
+  for click in 0..12 {
+    chosen = (chosen + 1 + rng.below(2)) % 3
+    button.go_to(discs[chosen], click * 70ms)
+    for ms in 10..=70 by 20 {
+      frame = button.at(click * 70ms + ms * 1ms)
+      expect frame.point_count() == 209
+      expect frame.pieces[0].outline.all(point => (point - 12.0).length().is_near(10.0, 0.02))
+      expect is_near(spans(frame.pieces[0].holes[0]), spans(left().pieces[0].outline), 0.02)
+    }
+  }
+}
+
+test "a triangle and a bar turn as one body" {
+  from = solid([ring([(6.0, 6.0), (14.5, 12.0), (6.0, 18.0)]), box(16.0, 6.0, 18.0, 18.0)])
+  to = solid([ring([(18.0, 6.0), (9.5, 12.0), (18.0, 18.0)]), box(6.0, 6.0, 8.0, 18.0)])
+  halfway = change(from, to).at(150ms)
+  expect matches(halfway, turned(from, 90.0)) or matches(halfway, turned(from, -90.0))
+}
+
+test "a square turns and shrinks in proportion" {
+  square = solid([box(6.0, 6.0, 18.0, 18.0)])
+  expect matches(change(square, turned(square, 30.0, 0.5)).at(150ms), turned(square, 15.0, 0.75))
+}
+
+test "with turning off, or with no turned copy, the frames are those of a blend" {
+  square = solid([box(6.0, 6.0, 18.0, 18.0)])
+  (from, to, turning) = each(
+    (square, turned(square, 30.0, 0.5), false),
+    (left(), right(), false),
+    (play(), pause(), true),
+    (check(), with_each_point(check(), point => Point { ..point, x: 24.0 - point.x }), true),
+  )
+
+  button = change(from, to, Options { ..linear, turning, duration: 4s })
+  for second in 1..4 {
+    expect button.at(second * 1s) == blend(from, to).at(F64(second) / 4.0)
+  }
+}
+
+// Returns the distances between all of an icon's corners, as shares of the longest.
+fn proportions(icon: Icon) -> List<F64> {
+  all = spans(all_points(icon))
+  all.map(span => span / all[all.size - 1])
+}
+
+fn any_copy(icon: Icon, edit rng: random.Rng) -> Icon {
+  shift = Point { x: rng.float(), y: rng.float() } * 10.0
+  relisted(turned(icon, rng.float() * 360.0, 0.3 + rng.float(), shift), edit rng)
+}
+
+test "a body keeps its shape, however it's redirected among its copies" (
+  seed: u64,
+  easing: Easing,
+) {
+  var rng = random.new(seed)
+
+  // Its dents, its hole and its second piece are all finer than the tolerance.
+  rough = Piece { outline: round(9.0, 9.0, 6.0, 14, dent: 0.95), holes: [box(7.0, 7.0, 7.1, 7.2)] }
+  icon = Icon { pieces: [rough, Piece { outline: box(20.0, 3.0, 20.2, 3.1) }] + left().pieces }
+  options = Options { easing, tolerance: 1.0, max_points: icon.point_count() }
+  var button = Morph.new(icon, options), now = 0s
+  for _ in 0..12 {
+    target = any_copy(icon, edit rng)
+    button.go_to(target, now)
+    expect button.at(now + 300ms) == target
+    now += (1 + rng.below(320)) * 1ms
+    expect is_near(proportions(button.at(now)), proportions(icon), 1e-9)
+  }
+}
