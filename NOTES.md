@@ -2,8 +2,8 @@
 
 ## Open questions about the spec
 - Is a piece "the same, and in the same place" if it differs by rounding? It's taken to be, if every
-  corner is within 0.5% of the diagonal of its box. Otherwise a square frame that's off by 0.01
-  would spin along with the arrow inside it.
+  corner is within 0.1% of the diagonal of the icon's box, and 0.5% of its own. Otherwise a square
+  frame that's off by 0.01 would spin along with the arrow inside it.
 - Is a point in the middle of a straight edge a corner? It's taken to be, so a shape that has one
   isn't a turned copy of a shape that doesn't.
 - Which gives way if the smallest angle that fits would bend a shape that a larger one keeps? With

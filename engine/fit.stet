@@ -11,7 +11,7 @@ import ./tween { Track, Tween }
 import ./turn { Turn }
 
 // How far rounding may have moved a corner, as a share of the diagonal of its shape's box.
-const rounding = 0.005
+pub const rounding = 0.005
 
 // Returns how far a corner of a copy may be off, given the diagonals of the two boxes. The center
 // and the outermost corner were rounded too, which can put another corner just over four times as

@@ -9,10 +9,8 @@ pub data Frame { center: Point, radius: F64 }
 // none if the corners are all in one place.
 pub fn Frame.of(pieces: [Piece]) -> Frame? {
   points = corners(pieces)
-  first = try points.first()
-  var total = Point.zero()
-  for point in points { total += point - first }
-  center = first + total / F64(points.size)
+  if points.is_empty() { return none }
+  center = mean(points)
   radius = try points.map(point => (point.x - center.x).hypot(point.y - center.y)).max()
   if radius == 0.0 { none } else { Frame { center, radius } }
 }
@@ -29,14 +27,20 @@ pub fn corners(pieces: [Piece]) -> List<Point> {
   points
 }
 
+pub fn mean(points: [Point]) -> Point {
+  require not points.is_empty()
+
+  var total = Point.zero()
+  for point in points { total += point - points[0] }
+  points[0] + total / F64(points.size)
+}
+
 // One ring of a shape. `outline` is the position of its piece's outline, which its holes follow.
 data Loop { supplied: Ring, measured: Ring, center: Point, outline: Size, hole_count: Size? }
 
 fn Loop.of(ring: Ring, frame: Frame, outline: Size, hole_count: Size?) -> Loop {
   measured = ring.map(point => frame.measure(point))
-  var total = Point.zero()
-  for point in measured { total += point }
-  Loop { supplied: ring, measured, center: total / F64(ring.size), outline, hole_count }
+  Loop { supplied: ring, center: mean(measured), measured, outline, hole_count }
 }
 
 fn loops(pieces: [Piece], frame: Frame) -> List<Loop> {

@@ -4,8 +4,8 @@
 // tolerance usually makes up for that. When it doesn't, the route opens by flattening the visible
 // shape's finest detail, which takes no new points and frees some for the rest of the way.
 import ./blend { blend }
+import ./bodies { as_one_body }
 import ./canonical { canonical }
-import ./fit { turn_between }
 import ./geometry { Bounds }
 import ./shapes { Icon }
 import ./simplify { flatten, simplify }
@@ -79,9 +79,9 @@ pub fn plan(visible: Icon, target: Icon, tolerance: F64, max_points: Int, may_tu
   claim if result.opening is some(opening) { 1.0 / 1024.0 <= opening.share <= 0.5 }
 
   start = canonical(visible)
-  if may_turn and turn_between(start.pieces, canonical(target).pieces) is some(turn) {
-    if turn.ends.point_count() > max_points { panic("a turn adds no points") }
-    return Route { turns: [turn], main: Tween { pieces: [] } }
+  if may_turn and as_one_body(start.pieces, canonical(target).pieces) is some(turns) {
+    if turns.sum(turn => turn.ends.point_count()) > max_points { panic("a turn adds no points") }
+    return Route { turns, main: Tween { pieces: [] } }
   }
 
   direct = blend(simplify(start, tolerance), target)

@@ -3,6 +3,7 @@ import morph { Easing, Icon, Morph, Options, Piece, Point, Ring, ring }
 import random
 import ../demo/icons { check, left, pause, play, right, up }
 import ../engine/blend { blend }
+import ../engine/canonical { canonical, canonical_piece }
 import ../engine/samples { box, doodle, relisted, round, solid, turned, with_each_point }
 import ../engine/screen { all_points }
 
@@ -140,4 +141,49 @@ test "a body keeps its shape, however it's redirected among its copies" (
     now += (1 + rng.below(320)) * 1ms
     expect is_near(proportions(button.at(now)), proportions(icon), 1e-9)
   }
+}
+
+fn frame_piece(inset: F64 = 1.0) -> Piece {
+  Piece { outline: box(0.0, 0.0, 24.0, 24.0), holes: [box(inset, 1.0, 23.0, 23.0)] }
+}
+
+fn beside(piece: Piece, icon: Icon) -> Icon { Icon { pieces: [piece] + icon.pieces } }
+
+fn has_piece(icon: Icon, piece: Piece) -> Bool {
+  canonical(icon).pieces.has(canonical_piece(piece))
+}
+
+test "a frame that's in both icons stays still, though the whole icon is a turned copy" {
+  var button = change(beside(frame_piece(), left()), beside(frame_piece(), up()))
+  expect matches(button.at(150ms), beside(frame_piece(), turned(left(), 45.0)))
+  expect has_piece(button.at(each(1us, 100ms, 299ms)), frame_piece())
+
+  button.go_to(beside(frame_piece(), right()), 100ms)
+  expect matches(button.at(250ms), beside(frame_piece(), turned(left(), 105.0)))
+  expect has_piece(button.at(250ms), frame_piece())
+}
+
+test "a frame that differs by rounding stays still, and one that differs by more turns" {
+  // If it turns, the side that ends up thicker is the one that began at the bottom.
+  (inset, degrees, hole) =
+    each((1.01, 0.0, box(1.005, 1.0, 23.0, 23.0)), (1.04, 45.0, box(1.0, 1.0, 23.0, 22.98)))
+
+  halfway = change(beside(frame_piece(), left()), beside(frame_piece(inset), up())).at(150ms)
+  frame = turned(Icon { pieces: [Piece { ..frame_piece(), holes: [hole] }] }, degrees).pieces[0]
+  expect matches(halfway, beside(frame, turned(left(), 45.0)))
+}
+
+test "the pieces that aren't set aside turn together, with the whole limit in use" {
+  still = Piece { outline: each(box(0.0, 0.0, 3.0, 1.0), box(2.0, 2.0, 2.0, 2.0)) }
+  from = beside(still, pause())
+  options = Options { ..linear, max_points: 12 }
+  halfway = change(from, beside(still, turned(pause(), 60.0)), options).at(150ms)
+  expect matches(canonical(halfway), canonical(beside(still, turned(pause(), 30.0))))
+}
+
+test "the whole icon turns if what's left after setting a piece aside isn't a copy" {
+  // The second square lands where the first was.
+  corner = solid([box(2.0, 2.0, 6.0, 6.0), box(2.0, 18.0, 6.0, 22.0)])
+  from = Icon { pieces: corner.pieces + left().pieces }
+  expect matches(change(from, turned(from, 90.0)).at(150ms), turned(from, 45.0))
 }
