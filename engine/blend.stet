@@ -9,25 +9,42 @@ import ./tween { MovingPiece, Track, Tween, shrink_piece, shrink_ring }
 
 // The result starts with exactly the filled area of `from`, and ends with that of `to`.
 pub fn blend(from: Icon, to: Icon) -> Tween {
+  blend_except(canonical(from).pieces, canonical(to).pieces, (_, _) => false)
+}
+
+// Blends canonical pieces. Two that are paired one to one are first offered to `takes`, by their
+// positions, and are left out if it returns true.
+pub fn blend_except(from: [Piece], to: [Piece], takes: fn(Size, Size) -> Bool) -> Tween {
   // Splitting and growing are merging and shrinking, played backward.
-  if from.pieces.size >= to.pieces.size {
-    reduce(canonical(from).pieces, canonical(to).pieces)
+  if from.size >= to.size {
+    reduce(from, to, takes)
   } else {
-    reduce(canonical(to).pieces, canonical(from).pieces).reversed()
+    reduce(to, from, (i, j) => takes(j, i)).reversed()
   }
 }
 
 // Turns many pieces into as many or fewer. Those that are left over merge with a neighbor or
 // shrink.
-fn reduce(many: [Piece], few: [Piece]) -> Tween {
+fn reduce(many: [Piece], few: [Piece], takes: fn(Size, Size) -> Bool) -> Tween {
   var moves: List<MovingPiece?> = List.filled(many.size, none)
+  var is_taken = List.filled(many.size, false)
   for host, group in groups(many, few) {
     // If the host can't be cut, the first of its group gets all of it.
     parts = divide(few[host], group.map(i => Bounds.of(many[i].outline))) else [few[host]]
+    if parts.size == 1 and takes(group[0], host) {
+      is_taken[group[0]] = true
+      continue
+    }
+
     for at, part in parts { moves[group[at]] = blend_pieces(many[group[at]], part) }
   }
 
-  Tween { pieces: List.filled_by(many.size, i => moves[i] else shrink_piece(many[i])) }
+  var pieces = List<MovingPiece>()
+  for i, piece in many {
+    if not is_taken[i] { pieces.push(moves[i].take() else shrink_piece(piece)) }
+  }
+
+  Tween { pieces }
 }
 
 fn blend_pieces(from: Piece, to: Piece) -> MovingPiece {

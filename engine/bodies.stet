@@ -1,14 +1,61 @@
 // Decides which pieces stay still, and which turn together.
+import ./blend { blend_except }
+import ./canonical { canonical_piece, piece_key }
 import ./fit { rounding, turn_between }
 import ./geometry { Bounds }
 import ./overlay { Frame, Overlay, corners, mean }
-import ./shapes { Piece, Point }
+import ./shapes { Icon, Piece, Point }
+import ./simplify { simplify_piece }
 import ./turn { Turn }
 import ./tween { MovingPiece, Tween }
 
+// The pieces that turn or stay still, and the others. `from` and `to` are the others in each icon,
+// and `blend` is their movement, once the detail that's within the tolerance has been dropped.
+pub data Bodies { turns: List<Turn>, from: Icon, to: Icon, blend: Tween }
+
+// Both icons have to be canonical.
+pub fn find_bodies(from: Icon, to: Icon, tolerance: F64) -> Bodies {
+  turns = as_one_body(from.pieces, to.pieces)
+    else return piece_by_piece(from.pieces, to.pieces, tolerance)
+
+  Bodies { turns, from: Icon { pieces: [] }, to: Icon { pieces: [] }, blend: Tween { pieces: [] } }
+}
+
+// Turns each piece that's paired, one to one, with a turned copy of itself.
+fn piece_by_piece(from: [Piece], to: [Piece], tolerance: F64) -> Bodies {
+  // Pieces are paired without their fine detail, as in any blend, but they turn with all of it.
+  var simplified = List<(Size, Piece)>()
+  for i, piece in from {
+    if simplify_piece(piece, tolerance) is some(simple) {
+      simplified.push((i, canonical_piece(simple)))
+    }
+  }
+
+  simplified = simplified.sorted_by(((_, piece)) => piece_key(piece))
+  var turns = List<Turn>(), from_taken = Set<Size>(), to_taken = Set<Size>()
+  blend = blend_except(simplified.map(((_, piece)) => piece), to, (at, j) => {
+    i = simplified[at].0
+    turns.push(turn_between(from[i..i + 1], to[j..j + 1]) else return false)
+    from_taken.add(i)
+    to_taken.add(j)
+    true
+  })
+
+  Bodies { turns, from: without(from, from_taken), to: without(to, to_taken), blend }
+}
+
+fn without(pieces: [Piece], taken: Set<Size>) -> Icon {
+  var others = List<Piece>()
+  for i, piece in pieces {
+    if not taken.has(i) { others.push(piece) }
+  }
+
+  Icon { pieces: others }
+}
+
 // Returns turns that cover all of some canonical pieces, if they turn as one body, apart from any
 // that stay still.
-pub fn as_one_body(from: [Piece], to: [Piece]) -> List<Turn>? {
+fn as_one_body(from: [Piece], to: [Piece]) -> List<Turn>? {
   if from.size != to.size or from.is_empty() { return none }
 
   parts = set_aside(from, to)

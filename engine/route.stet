@@ -4,7 +4,7 @@
 // tolerance usually makes up for that. When it doesn't, the route opens by flattening the visible
 // shape's finest detail, which takes no new points and frees some for the rest of the way.
 import ./blend { blend }
-import ./bodies { as_one_body }
+import ./bodies { Bodies, find_bodies }
 import ./canonical { canonical }
 import ./geometry { Bounds }
 import ./shapes { Icon }
@@ -79,13 +79,25 @@ pub fn plan(visible: Icon, target: Icon, tolerance: F64, max_points: Int, may_tu
   claim if result.opening is some(opening) { 1.0 / 1024.0 <= opening.share <= 0.5 }
 
   start = canonical(visible)
-  if may_turn and as_one_body(start.pieces, canonical(target).pieces) is some(turns) {
-    if turns.sum(turn => turn.ends.point_count()) > max_points { panic("a turn adds no points") }
-    return Route { turns, main: Tween { pieces: [] } }
+  Bodies { turns, from, to, blend: direct } = if may_turn {
+    find_bodies(start, canonical(target), tolerance)
+  } else {
+    Bodies { turns: [], from: start, to: target, blend: blend(simplify(start, tolerance), target) }
   }
 
-  direct = blend(simplify(start, tolerance), target)
-  if direct.point_count() <= max_points { return Route { main: direct } }
+  // What turns keeps all of its points, so the other pieces have to make do with the rest.
+  room = max_points - turns.sum(turn => turn.ends.point_count())
+  if direct.point_count() <= room { return Route { turns, main: direct } }
+  if from.point_count() > room or to.point_count() > room { panic("a turn adds no points") }
+  (opening, main) = detour(from, to, room)
+  Route { turns, opening, main }
+}
+
+// Returns the two parts of a route between icons that are too detailed to blend directly.
+fn detour(start: Icon, target: Icon, max_points: Int) -> (Opening, Tween) {
+  proved require start.points() <= max_points and target.points() <= max_points
+  claim result.0.tween.points() <= max_points and result.1.points() <= max_points
+  claim 1.0 / 1024.0 <= result.0.share <= 0.5
 
   size = extent(start)
   for level in reverse 1..=finest_level {
@@ -97,15 +109,12 @@ pub fn plan(visible: Icon, target: Icon, tolerance: F64, max_points: Int, may_tu
     // Cuts add points too, so this still may not fit.
     main = blend(coarse, target)
     if main.point_count() <= max_points {
-      return Route { opening: Opening { tween: flatten(start, size * share), share }, main }
+      return (Opening { tween: flatten(start, size * share), share }, main)
     }
   }
 
   // The target leaves no room for anything else, so it grows once the old shape has gone.
-  Route {
-    opening: Opening { tween: vanish(start), share: 0.5 },
-    main: vanish(canonical(target)).reversed(),
-  }
+  (Opening { tween: vanish(start), share: 0.5 }, vanish(canonical(target)).reversed())
 }
 
 fn extent(icon: Icon) -> F64 {

@@ -6,15 +6,16 @@ import ./tween { MovingPiece, Track, Tween, shrink_ring }
 // Returns the icon with fewer points, such that no edge has moved by more than `slack`. A ring only
 // disappears if it's that small in every direction, so a thin line never does.
 pub fn simplify(icon: Icon, slack: F64) -> Icon {
-  visible = icon.pieces.filter(piece => not piece.rings().all(ring => is_speck(ring, slack)))
-  Icon {
-    pieces: visible.map(piece => {
-      holes = piece.holes.filter(hole => not is_speck(hole, slack))
-      Piece {
-        outline: simplify_ring(piece.outline, slack),
-        holes: holes.map(hole => simplify_ring(hole, slack)),
-      }
-    }),
+  Icon { pieces: icon.pieces.filter_map(piece => simplify_piece(piece, slack)) }
+}
+
+// Returns none if the whole piece disappears.
+pub fn simplify_piece(piece: Piece, slack: F64) -> Piece? {
+  if piece.rings().all(ring => is_speck(ring, slack)) { return none }
+  holes = piece.holes.filter(hole => not is_speck(hole, slack))
+  Piece {
+    outline: simplify_ring(piece.outline, slack),
+    holes: holes.map(hole => simplify_ring(hole, slack)),
   }
 }
 

@@ -1,11 +1,12 @@
 // What turns, and how, in the frames that a caller gets.
 import morph { Easing, Icon, Morph, Options, Piece, Point, Ring, ring }
 import random
-import ../demo/icons { check, left, pause, play, right, up }
+import ../demo/icons { check, grid, left, pause, play, right, up }
 import ../engine/blend { blend }
 import ../engine/canonical { canonical, canonical_piece }
-import ../engine/samples { box, doodle, relisted, round, solid, turned, with_each_point }
+import ../engine/samples { box, donut, doodle, relisted, round, solid, turned, with_each_point }
 import ../engine/screen { all_points }
+import ../engine/simplify { simplify }
 
 const linear = Options { easing: :linear }
 
@@ -186,4 +187,100 @@ test "the whole icon turns if what's left after setting a piece aside isn't a co
   corner = solid([box(2.0, 2.0, 6.0, 6.0), box(2.0, 18.0, 6.0, 22.0)])
   from = Icon { pieces: corner.pieces + left().pieces }
   expect matches(change(from, turned(from, 90.0)).at(150ms), turned(from, 45.0))
+}
+
+fn bracket() -> Icon {
+  solid([ring([(5.0, 10.0), (7.0, 10.0), (7.0, 7.0), (10.0, 7.0), (10.0, 5.0), (5.0, 5.0)])])
+}
+
+test "a bracket turns alone, while a square changes as it does with turning off" {
+  from = beside(Piece { outline: box(14.0, 14.0, 20.0, 20.0) }, bracket())
+  to = solid([
+    ring([(8.0, 8.0), (5.0, 8.0), (5.0, 10.0), (10.0, 10.0), (10.0, 5.0), (8.0, 5.0)]),
+    ring([(14.0, 14.0), (20.0, 17.0), (14.0, 20.0)]),
+  ])
+
+  halfway = change(from, to).at(150ms)
+  expect has_corner(halfway, 10.0, 5.0) != has_corner(halfway, 5.0, 10.0)
+  square = change(from, to, Options { ..linear, turning: false }).at(150ms).pieces[1]
+  expect halfway.pieces.has(square)
+
+  // `turned` works about (12, 12), and the pivot is (7.5, 7.5).
+  centered = turned(bracket(), 0.0, 1.0, Point { x: 4.5, y: 4.5 })
+  expect [90.0, -90.0].any(degrees => {
+    matches(halfway, beside(square, turned(centered, degrees, 1.0, Point { x: -4.5, y: -4.5 })))
+  })
+
+  expect matches(change(to, from).at(150ms), halfway)
+}
+
+const aside = Point { x: 40.0, y: 0.0 }
+
+fn with_aside(icon: Icon, other: Icon) -> Icon {
+  Icon { pieces: icon.pieces + with_each_point(other, point => point + aside).pieces }
+}
+
+// Returns the two icons that `with_aside` put together.
+fn sides(frame: Icon) -> (Icon, Icon) {
+  (
+    Icon { pieces: frame.pieces.filter(piece => piece.outline[0].x < 32.0) },
+    Icon { pieces: frame.pieces.filter(piece => piece.outline[0].x >= 32.0) },
+  )
+}
+
+test "two pieces turn by angles of their own, with the whole limit in use" {
+  (from, to) = (with_aside(left(), left()), with_aside(up(), turned(left(), -40.0)))
+  halfway = change(from, to, Options { ..linear, max_points: 18 }).at(150ms)
+  expect matches(halfway, with_aside(turned(left(), 45.0), turned(left(), -20.0)))
+}
+
+test "a piece doesn't turn without its holes, or if it splits" {
+  holed = Icon { pieces: [Piece { ..play().pieces[0], holes: [box(10.0, 11.0, 12.0, 13.0)] }] }
+  tilted = Icon {
+    pieces: [Piece { ..turned(play(), 20.0).pieces[0], holes: holed.pieces[0].holes }],
+  }
+
+  square = solid([box(6.0, 6.0, 18.0, 18.0)])
+  (from, to) = each((holed, tilted), (square, grid()), (grid(), square))
+  expect change(from, to).at(150ms) == blend(from, to).at(0.5)
+}
+
+test "a piece that turns alone takes the whole duration, however tight the limit" {
+  circle = solid([round(12.0, 12.0, 10.0, 36)])
+  options = Options { ..linear, max_points: 9 + each(1024, 60, 44, 40) }
+  button = change(with_aside(left(), circle), with_aside(up(), donut()), options)
+  others = change(with_aside(solid([]), circle), with_aside(solid([]), donut()), Options {
+    ..options,
+    max_points: options.max_points - 9,
+    turning: false,
+  })
+
+  for ms in 1..300 by 13 {
+    (arrow, rest) = sides(button.at(ms * 1ms))
+    expect matches(arrow, turned(left(), 0.3 * F64(ms))) and rest == others.at(ms * 1ms)
+  }
+}
+
+test "a piece that turns alone keeps its detail, and the others change as ever" (seed: u64) {
+  var rng = random.new(seed)
+  rough = Icon {
+    pieces: [
+      Piece { outline: round(12.0, 12.0, 9.0, 14, dent: 0.95), holes: [box(7.0, 7.0, 7.1, 7.2)] },
+    ],
+  }
+
+  others = [play(), solid([round(12.0, 12.0, 7.0, 30)]), pause()]
+  options = Options { ..linear, tolerance: 1.0 }
+  var button = Morph.new(with_aside(rough, others[0]), options), now = 0s
+  for click in 1..8 {
+    target = with_aside(turned(rough, rng.float() * 360.0), others[click % 3])
+    visible = button.at(now)
+    plain =
+      blend(simplify(canonical(visible), if button.is_moving(now) { 1.0 } else { 0.0 }), target)
+    button.go_to(relisted(target, edit rng), now)
+    (alone, rest) = sides(button.at(now + 150ms))
+    expect is_near(proportions(alone), proportions(rough), 1e-9)
+    expect matches(rest, sides(plain.at(0.5)).1)
+    now += (60 + rng.below(260)) * 1ms
+  }
 }
