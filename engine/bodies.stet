@@ -34,6 +34,8 @@ fn piece_by_piece(from: [Piece], to: [Piece], tolerance: F64) -> Bodies {
   simplified = simplified.sorted_by(((_, piece)) => piece_key(piece))
   var turns = List<Turn>(), from_taken = Set<Size>(), to_taken = Set<Size>()
   blend = blend_except(simplified.map(((_, piece)) => piece), to, (at, j) => {
+    // An icon of one piece has already been tried as one body.
+    if from.size == 1 and to.size == 1 { return false }
     i = simplified[at].0
     turns.push(turn_between(from[i..i + 1], to[j..j + 1]) else return false)
     from_taken.add(i)
@@ -101,7 +103,7 @@ fn take_same(edit others: List<(Piece, Place)>, piece: Piece, drift: F64) -> Twe
 
     // A piece may have no size at all.
     frame = Frame { center: own.center, radius: max(own.size, F64.smallest_normal()) }
-    overlay = Overlay.new([other], frame, [piece], frame)
+    var overlay = Overlay.new([other], frame, [piece], frame)
     ends = overlay.lay(Point { x: 1.0, y: 0.0 }, slack / frame.radius) else continue
     _ = others.remove(i)
     return ends

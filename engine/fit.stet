@@ -18,22 +18,39 @@ pub const rounding = 0.005
 // far off. A box changes as it turns, and using both makes each shape a copy of the other.
 fn slack(a: F64, b: F64) -> F64 { min(0.021 * max(a, b), 0.03 * min(a, b)) }
 
+// How far a guess can be from the angle of its fit, in radians. It's the slack at the outermost
+// corner.
+const guess_error = 0.07
+
 // Returns the smallest turn that lays some canonical pieces on others, if they're a turned copy.
 pub fn turn_between(from: [Piece], to: [Piece]) -> Turn? {
-  if from.size != to.size or corners(from).size != corners(to).size { return none }
+  if from.size != to.size or point_count(from) != point_count(to) { return none }
 
   // A change and the change back share one search, so they go opposite ways even if it's a tie.
   if from.map(piece_key) <= to.map(piece_key) { return smallest_turn(from, to) }
   (try smallest_turn(to, from)).reversed()
 }
 
+fn point_count(pieces: [Piece]) -> Int {
+  pieces.sum(piece => piece.outline.size + piece.holes.sum(hole => hole.size))
+}
+
 fn smallest_turn(from: [Piece], to: [Piece]) -> Turn? {
   (before, after) = (try Shape.of(from), try Shape.of(to))
-  overlay = Overlay.new(from, before.frame, to, after.frame)
   guesses = guesses_for(before, after)
-  clockwise = first_fit(guesses.filter(guess => guess.angle >= 0.0), overlay, before, after)
-  other_way = first_fit(guesses.filter(guess => guess.angle < 0.0), overlay, before, after)
-  fits = [clockwise, other_way].filter_map(fit => fit)
+  if guesses.is_empty() { return none }
+
+  var overlay = Overlay.new(from, before.frame, to, after.frame)
+  is_clockwise = guesses[0].angle >= 0.0
+  nearer_way = guesses.filter(guess => (guess.angle >= 0.0) == is_clockwise)
+  first = first_fit(nearer_way, tau, edit overlay, before, after)
+
+  // The other way round only matters where it could win.
+  other_way = guesses.filter(guess => (guess.angle >= 0.0) != is_clockwise)
+  limit = first.map(fit => fit.angle().abs() + max(fit.reach(), guess_error)) else tau
+  second = first_fit(other_way, limit, edit overlay, before, after)
+
+  fits = [first, second].filter_map(fit => fit)
   contenders = fits.filter(fit => not fits.any(other => fit.gives_way_to(other)))
   fit = try contenders.min_by(fit => fit.angle().abs())
   if fit.angle().abs() <= rounding * after.diagonal { return Turn { ends: fit.ends } }
@@ -49,38 +66,66 @@ fn Shape.of(pieces: [Piece]) -> Shape? {
   Shape { frame, diagonal: Bounds.of(measured).diagonal(), corners: measured }
 }
 
-// `back` turns and scales the new shape onto the old one, and `angle` is the turn that it undoes.
-data Guess { back: Point, angle: F64, slack: F64 }
+// That the corner at `to` in the new shape comes from the one at `from` in the old. `back` turns
+// and scales the new shape to match, and `angle` is the turn that it undoes.
+data Guess { from: Size, to: Size, back: Point, angle: F64, slack: F64 }
 
 // Returns the guesses with the smallest angles first.
 fn guesses_for(before: Shape, after: Shape) -> List<Guess> {
-  outermost = after.corners.max_by(point => point.length_squared()) else panic("it has corners")
-  guesses = before.corners.filter_map(corner => {
+  to = after.corners.find_max_by(point => point.length_squared()) else panic("it has corners")
+  (least, most) = scale_range(before, after)
+  var guesses = List<Guess>()
+  for from, corner in before.corners {
     scale = corner.length()
+    if not (least <= scale <= most) { continue }
+    back = spin_between(after.corners[to], corner)
     allowed = slack(before.diagonal, after.diagonal * scale)
-
-    // Something has to land on the old shape's own outermost corner, which is 1 from the center.
-    if scale + allowed < 1.0 { return none }
-    back = spin_between(outermost, corner)
-    Guess { back, angle: -back.y.atan2(back.x), slack: allowed }
-  })
+    guesses.push(Guess { from, to, back, angle: -back.y.atan2(back.x), slack: allowed })
+  }
 
   guesses.sorted_by(guess => guess.angle.abs())
 }
 
+// At any angle, a copy's corners are as far from its center as the other shape's. Returns the least
+// and the most that the new shape can be scaled by for that to hold.
+fn scale_range(before: Shape, after: Shape) -> (F64, F64) {
+  allowed = slack(before.diagonal, after.diagonal)
+  (wanted, radii) = (before.sorted_radii(), after.sorted_radii())
+  var least = 0.0, most = F64.infinity()
+  for i, radius in radii {
+    if radius == 0.0 { continue }
+    least = max(least, (wanted[i] - allowed) / radius)
+    most = min(most, (wanted[i] + allowed) / radius)
+  }
+
+  (least, most)
+}
+
+fn Shape.sorted_radii(self) -> List<F64> { @corners.map(corner => corner.length()).sorted() }
+
 // Returns what `rotate` needs to take `from` to `to`, times the square of the length of `from`.
 fn spin_between(from: Point, to: Point) -> Point { Point { x: from.dot(to), y: from.cross(to) } }
 
-// Returns the first guess that fits, or a later one that it gives way to.
-fn first_fit(guesses: [Guess], overlay: Overlay, before: Shape, after: Shape) -> Fit? {
+// Returns the first guess that fits, with an angle up to `limit`, or a later one that it gives way
+// to.
+fn first_fit(
+  guesses: [Guess],
+  limit: F64,
+  edit overlay: Overlay,
+  before: Shape,
+  after: Shape,
+) -> Fit? {
   var best: Fit? = none
   for guess in guesses {
     var allowed = guess.slack
     if best is some(fit) {
       if guess.angle.abs() - fit.angle().abs() > fit.reach() { break }
       allowed = min(allowed, fit.miss * after.diagonal)
+    } else if guess.angle.abs() > limit {
+      break
     }
 
+    if not overlay.can_pair(guess.from, guess.to, guess.back, allowed) { continue }
     ends = overlay.lay(guess.back, allowed) else continue
     found = Fit.of(ends, before, after)
     if best is some(fit) and not fit.gives_way_to(found) { continue }

@@ -71,7 +71,9 @@ test "a point that's listed twice in a row counts once" {
 
 fn any_shape(edit rng: random.Rng) -> Icon {
   specks = List.filled_by(40, _ => round(rng.float() * 24.0, rng.float(), 0.1, 3))
+  dots = round(12.0, 12.0, 10.0, 3 + rng.below(60)).map(dot => round(dot.x, dot.y, 0.3, 4))
   kinds = [
+    solid(dots[rng.below(2)..]),
     Icon { pieces: doodle(edit rng).pieces + arrow().pieces },
     solid([round(12.0, 12.0, 10.0, 3 + rng.below(150), dent: 0.5 + F64(rng.below(2)) / 2.0)]),
     solid([box(0.0, 0.0, 20.0, 20.0 * rng.float().powi(3))]),

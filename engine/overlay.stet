@@ -1,4 +1,5 @@
 // Lays one shape over another at a given angle, and finds which corner lands on which.
+import ./rim { Rim }
 import ./shapes { Piece, Point, Ring }
 import ./tween { MovingPiece, Track, Tween }
 
@@ -35,40 +36,70 @@ pub fn mean(points: [Point]) -> Point {
   points[0] + total / F64(points.size)
 }
 
-// One ring of a shape. `outline` is the position of its piece's outline, which its holes follow.
-data Loop { supplied: Ring, measured: Ring, center: Point, outline: Size, hole_count: Size? }
+// One ring of a shape.
+data Loop {
+  supplied: Ring,
+  measured: Ring,
+  center: Point,
 
-fn Loop.of(ring: Ring, frame: Frame, outline: Size, hole_count: Size?) -> Loop {
-  measured = ring.map(point => frame.measure(point))
-  Loop { supplied: ring, center: mean(measured), measured, outline, hole_count }
+  // The position of its first corner among the shape's corners.
+  first: Size,
+
+  // The position of its piece's outline among the shape's rings. The holes follow that.
+  outline: Size,
+
+  // This is none for a hole.
+  hole_count: Size?,
 }
 
 fn loops(pieces: [Piece], frame: Frame) -> List<Loop> {
-  var found = List<Loop>()
+  var found = List<Loop>(), first: Size = 0
   for piece in pieces {
     outline = found.size
-    found.push(Loop.of(piece.outline, frame, outline, piece.holes.size))
-    for hole in piece.holes { found.push(Loop.of(hole, frame, outline, none)) }
+    for i in 0..=piece.holes.size {
+      supplied = if i == 0 { piece.outline } else { piece.holes[i - 1] }
+      hole_count = if i == 0 { some(piece.holes.size) } else { none }
+      measured = supplied.map(point => frame.measure(point))
+      found.push(Loop { supplied, center: mean(measured), measured, first, outline, hole_count })
+      first += supplied.size
+    }
   }
 
   found
 }
 
-pub type Overlay { from: List<Loop>, to: List<Loop> }
+// `suspect` is the ring of `to` that last had nowhere to land. It's tried first, since what tells
+// two shapes apart at one angle usually does at the next.
+pub type Overlay {
+  from: List<Loop>,
+  to: List<Loop>,
+  from_centers: List<Point>,
+  rim: Rim,
+  suspect: Size = 0,
+}
 
 pub fn Overlay.new(from: [Piece], from_frame: Frame, to: [Piece], to_frame: Frame) -> Overlay {
   require from.size == to.size
 
-  Overlay { from: loops(from, from_frame), to: loops(to, to_frame) }
+  (before, after) = (loops(from, from_frame), loops(to, to_frame))
+  from_centers = before.map(own => own.center)
+  rim = Rim.new(after.map(own => own.center), from_centers)
+  Overlay { from: before, to: after, from_centers, rim }
 }
 
 // Turns and scales `to` by `spin`, as `Point.rotate` does. If each of its corners then lands within
 // `slack` of its own corner of `from`, piece on piece and hole on hole, returns their tracks.
-pub fn Overlay.lay(self, spin: Point, slack: F64) -> Tween? {
-  var landings = List<List<Landing>>()
-  for ring in 0..@to.size {
-    landings.push(@landings_of(ring, spin, slack))
-    if landings[ring].is_empty() { return none }
+pub fn Overlay.lay(edit self, spin: Point, slack: F64) -> Tween? {
+  if not @rim.has_room(spin, slack) { return none }
+
+  var landings = List.filled(@to.size, List<Landing>())
+  for step in 0..@to.size {
+    ring = (@suspect + step) % @to.size
+    landings[ring] = @landings_of(ring, spin, slack)
+    if landings[ring].is_empty() {
+      @suspect = ring
+      return none
+    }
   }
 
   var options = List<List<(Size, MovingPiece)>>()
@@ -83,13 +114,29 @@ pub fn Overlay.lay(self, spin: Point, slack: F64) -> Tween? {
   Tween { pieces: List.filled_by(options.size, i => options[i][chosen[i]].1) }
 }
 
+// Says whether two corners' rings land on each other, with those corners paired. The corners are
+// given by their positions in `corners`.
+pub fn Overlay.can_pair(self, from: Size, to: Size, spin: Point, slack: F64) -> Bool {
+  (other, own) = (loop_with(@from, from), loop_with(@to, to))
+  other.measured.size == own.measured.size and [1, -1].any(step => {
+    start = (from - other.first - step * (to - own.first)).floor_mod(own.measured.size)
+    miss_within(other.measured, own.measured, spin, Shift { start, step }, slack * slack)
+      is not none
+  })
+}
+
+fn loop_with(all: [Loop], corner: Size) -> read Loop {
+  all[all.partition_point(own => own.first <= corner) - 1]
+}
+
 // Returns the rings of `from` that one of `to` lands on, closest first.
 fn Overlay.landings_of(self, to: Size, spin: Point, slack: F64) -> List<Landing> {
   own = @to[to]
   center = own.center.rotate(spin)
   var found = List<Landing>()
-  for from, other in @from {
-    if (other.center - center).length_squared() > slack * slack { continue }
+  for from, place in @from_centers {
+    if (place - center).length_squared() > slack * slack { continue }
+    other = @from[from]
     if other.measured.size != own.measured.size or other.hole_count != own.hole_count { continue }
     (shift, miss) = best_shift(other.measured, own.measured, spin, slack) else continue
     found.push(Landing { from, to, shift, miss })
@@ -123,7 +170,11 @@ data Landing { from: Size, to: Size, shift: Shift, miss: F64 }
 // Corner i of one ring lands on corner `start + step * i` of the other.
 data Shift { start: Int, step: Int }
 
-fn Shift.apply(self, corner: Int, size: Int) -> Int { (@start + @step * corner).floor_mod(size) }
+// This is in the innermost loop, where a remainder would be slow.
+fn Shift.apply(self, corner: Int, size: Int) -> Int {
+  at = @start + @step * corner
+  if at < 0 { at + size } else if at >= size { at - size } else { at }
+}
 
 // Returns the closest way in which one ring lands on another, and its miss.
 fn best_shift(from: Ring, to: Ring, spin: Point, slack: F64) -> (Shift, F64)? {
