@@ -4,7 +4,8 @@ import ./canonical { canonical_piece, piece_key }
 import ./fit { rounding, turn_between }
 import ./geometry { Bounds }
 import ./overlay { Frame, Overlay, corners, mean }
-import ./shapes { Icon, Piece, Point }
+import ./pairing { closest_match, footprints }
+import ./shapes { Icon, Piece, Point, Ring }
 import ./simplify { simplify_piece }
 import ./turn { Turn }
 import ./tween { MovingPiece, Tween }
@@ -15,7 +16,7 @@ pub data Bodies { turns: List<Turn>, from: Icon, to: Icon, blend: Tween }
 
 // Both icons have to be canonical.
 pub fn find_bodies(from: Icon, to: Icon, tolerance: F64) -> Bodies {
-  turns = as_one_body(from.pieces, to.pieces)
+  turns = as_one_body(from.pieces.map(distinct), to.pieces.map(distinct))
     else return piece_by_piece(from.pieces, to.pieces, tolerance)
 
   Bodies { turns, from: Icon { pieces: [] }, to: Icon { pieces: [] }, blend: Tween { pieces: [] } }
@@ -25,9 +26,13 @@ pub fn find_bodies(from: Icon, to: Icon, tolerance: F64) -> Bodies {
 fn piece_by_piece(from: [Piece], to: [Piece], tolerance: F64) -> Bodies {
   // Pieces are paired without their fine detail, as in any blend, but they turn with all of it.
   var simplified = List<(Size, Piece)>()
+  (before, after) = (footprints(from), footprints(to))
   for i, piece in from {
     if simplify_piece(piece, tolerance) is some(simple) {
       simplified.push((i, canonical_piece(simple)))
+    } else if closest_match(i, before, after) is some(j) and turn_of(from[i], to[j]) is not none {
+      // A blend would drop this piece, but it may be in mid-turn.
+      simplified.push((i, piece))
     }
   }
 
@@ -37,13 +42,33 @@ fn piece_by_piece(from: [Piece], to: [Piece], tolerance: F64) -> Bodies {
     // An icon of one piece has already been tried as one body.
     if from.size == 1 and to.size == 1 { return false }
     i = simplified[at].0
-    turns.push(turn_between(from[i..i + 1], to[j..j + 1]) else return false)
+    turns.push(turn_of(from[i], to[j]) else return false)
     from_taken.add(i)
     to_taken.add(j)
     true
   })
 
   Bodies { turns, from: without(from, from_taken), to: without(to, to_taken), blend }
+}
+
+fn turn_of(from: Piece, to: Piece) -> Turn? { turn_between([distinct(from)], [distinct(to)]) }
+
+// Drops each corner that only floating point tells from the one before. Turning would merge those
+// in some frames and not in others, which then wouldn't be copies of each other.
+fn distinct(piece: Piece) -> Piece {
+  Piece { outline: distinct_ring(piece.outline), holes: piece.holes.map(distinct_ring) }
+}
+
+fn distinct_ring(ring: Ring) -> Ring {
+  bounds = Bounds.of(ring)
+  noise = 1e-12 * max(bounds.low.max_abs_component(), bounds.high.max_abs_component())
+  var kept: Ring = [], previous = ring[ring.size - 1]
+  for point in ring {
+    if (point - previous).max_abs_component() > noise { kept.push(point) }
+    previous = point
+  }
+
+  if kept.is_empty() { [ring[0]] } else { kept }
 }
 
 fn without(pieces: [Piece], taken: Set<Size>) -> Icon {
@@ -103,7 +128,7 @@ fn take_same(edit others: List<(Piece, Place)>, piece: Piece, drift: F64) -> Twe
 
     // A piece may have no size at all.
     frame = Frame { center: own.center, radius: max(own.size, F64.smallest_normal()) }
-    var overlay = Overlay.new([other], frame, [piece], frame)
+    var overlay = Overlay.new([other], frame, [copy piece], frame)
     ends = overlay.lay(Point { x: 1.0, y: 0.0 }, slack / frame.radius) else continue
     _ = others.remove(i)
     return ends

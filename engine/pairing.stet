@@ -33,6 +33,12 @@ pub fn partners(many: [Footprint], few: [Footprint]) -> List<Size?> {
   graph.min_cost_assignment(many.size, few.size, scaled).map(found => found.map(at => Size(at)))
 }
 
+// Returns the position of the one of `others` that's most like one of `own`, if that's mutual.
+pub fn closest_match(at: Size, own: [Footprint], others: [Footprint]) -> Size? {
+  found = try others.find_min_by(other => mismatch(own[at], other))
+  if own.find_min_by(print => mismatch(print, others[found])) == at { found } else { none }
+}
+
 // Returns the pieces of `many` that each of `few` should split into. The first is its partner, and
 // often that's the only one. A piece that's in no group has to grow from nothing.
 pub fn groups(many: [Piece], few: [Piece]) -> List<List<Size>> {
@@ -103,7 +109,7 @@ fn box_of(group: [Size], parts: [Footprint]) -> Bounds {
   Bounds.around(group.map(i => parts[i].bounds))
 }
 
-fn footprints(pieces: [Piece]) -> List<Footprint> {
+pub fn footprints(pieces: [Piece]) -> List<Footprint> {
   pieces.map(piece => Footprint.of(piece.outline))
 }
 

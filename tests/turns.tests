@@ -1,7 +1,7 @@
 // What turns, and how, in the frames that a caller gets.
 import morph { Easing, Icon, Morph, Options, Piece, Point, Ring, ring }
 import random
-import ../demo/icons { check, grid, left, pause, play, right, up }
+import ../demo/icons { check, grid, left, pause, play, right, stop, up }
 import ../engine/blend { blend }
 import ../engine/canonical { canonical, canonical_piece }
 import ../engine/samples { box, donut, doodle, relisted, round, solid, turned, with_each_point }
@@ -282,5 +282,44 @@ test "a piece that turns alone keeps its detail, and the others change as ever" 
     expect is_near(proportions(alone), proportions(rough), 1e-9)
     expect matches(rest, sides(plain.at(0.5)).1)
     now += (60 + rng.below(260)) * 1ms
+  }
+}
+
+test "corners that only floating point tells apart don't stop a turn" (seed: u64) {
+  var rng = random.new(seed)
+
+  // This is how a ring closes if it's drawn by sines and cosines. Turning it merges the two or not.
+  icon = solid([left().pieces[0].outline + [Point { x: 20.0, y: F64(11.0).nextafter(12.0) }]])
+  var button = Morph.new(icon, linear), degrees = 0.0
+  for click in 0..8 {
+    goal = degrees + 20.0 + rng.float() * 150.0
+    button.go_to(turned(icon, goal), click * 150ms)
+    degrees = (degrees + goal) / 2.0
+    expect matches(button.at((click + 1) * 150ms), turned(left(), degrees))
+  }
+}
+
+test "a piece that's smaller than the tolerance turns on alone" {
+  small = turned(left(), 0.0, 0.04)
+  var button = change(with_aside(small, play()), with_aside(turned(small, 90.0), stop()), Options {
+    ..linear,
+    tolerance: 1.0,
+  })
+
+  button.go_to(with_aside(turned(small, 180.0), each(play(), pause())), 100ms)
+  expect matches(sides(button.at(250ms)).0, turned(small, 105.0))
+}
+
+test "rounded copies go on turning, and stay as alike as they were" (seed: u64) {
+  var rng = random.new(seed)
+  icon = [left(), check(), solid([round(12.0, 12.0, 9.0, 16, dent: 0.6)])][rng.below(3)]
+  options = Options { max_points: icon.point_count() }
+  var button = Morph.new(icon, options), now = 0s
+  for _ in 0..30 {
+    // Any two of these are within 0.5% of each other.
+    rounded = with_each_point(icon, p => p + Point { x: rng.float(), y: rng.float() } * 0.06)
+    button.go_to(any_copy(rounded, edit rng), now)
+    now += (1 + rng.below(200)) * 1ms
+    expect is_near(proportions(button.at(now)), proportions(icon), 0.01)
   }
 }
