@@ -18,6 +18,16 @@ fn specks(count: Size, edit rng: random.Rng) -> List<Ring> {
   )
 }
 
+fn turned(icon: Icon, angle: F64) -> Icon {
+  spin = Point { x: angle.cos(), y: angle.sin() }
+  Icon {
+    pieces: icon.pieces.map(piece => Piece {
+      outline: piece.outline.map(point => point.rotate(spin)),
+      holes: piece.holes.map(hole => hole.map(point => point.rotate(spin))),
+    }),
+  }
+}
+
 fn main() {
   var rng = random.new(1)
   limit = Options {}.max_points
@@ -45,5 +55,18 @@ fn main() {
   }
 
   if button.at(now + 300ms) != button.target { panic("the icon didn't come to rest") }
+
+  // Among its own turned copies, an icon neither gains nor sheds a point.
+  for icon in icons {
+    var dial = Morph.new(icon)
+    for click in 0..20 {
+      target = turned(icon, rng.float() * tau)
+      began = Clock.monotonic()
+      dial.go_to(target, click * 70ms)
+      slowest = max(slowest, Clock.monotonic() - began)
+      if dial.at((click + 1) * 70ms).point_count() != icon.point_count() { panic("it didn't turn") }
+    }
+  }
+
   Console.print("The slowest change took {slowest} to plan.")
 }

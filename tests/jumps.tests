@@ -1,7 +1,7 @@
 // Rule 2: the icon never jumps, at any moment of a change.
-import morph { Easing, Morph, Options }
+import morph { Easing, Icon, Morph, Options }
 import random
-import ../engine/samples { donut, doodle, pause, play, round, solid }
+import ../engine/samples { donut, doodle, pause, play, round, solid, turned }
 import ../engine/screen { longest_move, looks_like }
 
 // No point has farther to go than across the icons' square. It has at least half of the duration
@@ -60,5 +60,20 @@ test "no frame jumps after clicks at any time" (seed: u64, easing: Easing) {
     expect looks_like(before, button.at(now + 1us), options.tolerance + reach(options, 1us))
     expect first_jump(button, now) is none
     now += duration * rng.below(110) / 100
+  }
+}
+
+test "no frame jumps as pieces turn, together or alone" (seed: u64, easing: Easing) {
+  var rng = random.new(seed)
+  (body, extras) = (doodle(edit rng), [solid([]), play(), pause()])
+  options = Options { easing, max_points: body.point_count() + 8 + rng.below(8) }
+  var button = Morph.new(body, options), now = 0s
+  for _ in 0..3 {
+    turned_body = turned(body, rng.float() * 360.0, 0.3 + rng.float() * 0.4)
+    before = button.at(now)
+    button.go_to(Icon { pieces: turned_body.pieces + extras[rng.below(3)].pieces }, now)
+    expect looks_like(before, button.at(now + 1us), options.tolerance + reach(options, 1us))
+    expect first_jump(button, now) is none
+    now += rng.below(330) * 1ms
   }
 }

@@ -323,3 +323,40 @@ test "rounded copies go on turning, and stay as alike as they were" (seed: u64) 
     expect is_near(proportions(button.at(now)), proportions(icon), 0.01)
   }
 }
+
+// A random icon whose rings have too many corners to be copies of another's by chance.
+fn one_of_a_kind(edit rng: random.Rng) -> Icon {
+  solid(List.filled_by(1 + rng.below(3), _ => {
+    center = Point { x: rng.float(), y: rng.float() } * 24.0
+    round(0.0, 0.0, 8.0, 8).map(point => center + point * (0.2 + rng.float()))
+  }))
+}
+
+test "if nothing is a turned copy, turning changes no frame, whatever the clicks" (seed: u64) {
+  var rng = random.new(seed)
+  options = Options { tolerance: rng.float().powi(3), max_points: 24 + rng.below(60) }
+  first = one_of_a_kind(edit rng)
+  var button = Morph.new(first, options), now = 0s
+  var plain = Morph.new(first, Options { ..options, turning: false })
+  for _ in 0..6 {
+    icon = one_of_a_kind(edit rng)
+    button.go_to(icon, now)
+    plain.go_to(icon, now)
+    for ms in 1..300 by 37 { expect button.at(now + ms * 1ms) == plain.at(now + ms * 1ms) }
+    now += rng.below(330) * 1ms
+  }
+}
+
+test "how turned copies are listed changes no frame, even in a tie" (seed: u64) {
+  var rng = random.new(seed)
+  body = [doodle(edit rng), pause(), donut(), grid()][rng.below(4)]
+  extras = [solid([]), play(), stop()]
+  var button = Morph.new(body), twin = Morph.new(relisted(body, edit rng)), now = 0s
+  for _ in 0..6 {
+    icon = with_aside(turned(body, 45.0 * F64(rng.below(8))), extras[rng.below(3)])
+    button.go_to(icon, now)
+    twin.go_to(relisted(icon, edit rng), now)
+    if button.is_moving(now + 100ms) { expect twin.at(now + 100ms) == button.at(now + 100ms) }
+    now += rng.below(5) * 75ms
+  }
+}
