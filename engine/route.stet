@@ -74,6 +74,7 @@ const finest_level = 10
 pub fn plan(visible: Icon, target: Icon, tolerance: F64, max_points: Int, may_turn: Bool) -> Route {
   proved require visible.points() <= max_points and target.points() <= max_points
   claim result.fits(max_points)
+  claim may_turn or result.turns.is_empty()
 
   // Neither part has to be played in an instant.
   claim if result.opening is some(opening) { 1.0 / 1024.0 <= opening.share <= 0.5 }
