@@ -97,6 +97,18 @@ pub fn window() -> Icon {
   Icon { pieces: [Piece { outline: box(3.0, 4.0, 21.0, 20.0), holes: panes }] }
 }
 
+pub fn framed(icon: Icon) -> Icon {
+  frame = Piece { outline: box(0.0, 0.0, 24.0, 24.0), holes: [box(1.0, 1.0, 23.0, 23.0)] }
+  Icon { pieces: [frame] + icon.pieces }
+}
+
+// Puts a small copy of a second icon in the top right corner. That one can't have holes.
+pub fn badged(icon: Icon, badge: Icon) -> Icon {
+  small =
+    badge.pieces.map(piece => piece.outline.map(point => point * 0.35 + Point { x: 17.0, y: -1.0 }))
+  Icon { pieces: icon.pieces + solid(small).pieces }
+}
+
 fn solid(outlines: [Ring]) -> Icon { Icon { pieces: outlines.map(outline => Piece { outline }) } }
 
 fn box(left: F64, top: F64, right: F64, bottom: F64) -> Ring {

@@ -25,6 +25,13 @@ fn rows() -> List<Row> {
     change(icons.star(), icons.radio_off()),
     change(icons.window(), icons.radio_on()),
     change(icons.window(), icons.play()),
+
+    // These are turned copies: whole, redirected, inside a frame that stays, and as one piece of
+    // two.
+    change(icons.left(), icons.right()),
+    Row { first: icons.left(), clicks: [(0ms, icons.up()), (160ms, icons.right())] },
+    change(icons.framed(icons.left()), icons.framed(icons.up())),
+    change(icons.badged(icons.left(), icons.stop()), icons.badged(icons.up(), icons.star())),
   ]
 }
 
