@@ -360,3 +360,20 @@ test "how turned copies are listed changes no frame, even in a tie" (seed: u64) 
     now += rng.below(5) * 75ms
   }
 }
+
+test "a shape that's only nearly symmetric goes on turning, whichever fit it takes" (seed: u64) {
+  var rng = random.new(seed)
+  squash = 1.0 - 0.15 * rng.float()
+  icon = with_each_point(solid([round(12.0, 12.0, 10.0, 4 + rng.below(100))]), point => Point {
+    ..point,
+    y: point.y * squash,
+  })
+
+  // A change that didn't turn would have to add points, or drop some as too fine.
+  var button = Morph.new(icon, Options { tolerance: 1.0 }), now = 0s
+  for _ in 0..20 {
+    button.go_to(any_copy(icon, edit rng), now)
+    now += (1 + rng.below(200)) * 1ms
+    expect button.at(now).point_count() == icon.point_count()
+  }
+}
