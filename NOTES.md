@@ -9,7 +9,12 @@
 - Which gives way if the smallest angle that fits would bend a shape that a larger one keeps? With
   close corners, as on a disc with an arrow for a hole, the disc also fits a corner or two short of
   the arrow's angle. Rule 7 wins: a fit gives way to one that's twice as close, if that's only a few
-  degrees farther, or if the first is off by more than 1%.
+  degrees farther (13° for a miss of 0.5%), or if the first is off by more than 1%.
+- Should a piece that's turning alone keep its partner when it's redirected? It's paired afresh, like
+  any other. If that gives it a partner that isn't its copy, as can happen to a clock's two hands,
+  it changes from its visible shape. Preferring copies would change how pieces are paired.
+- Which gives way if finding a copy would take more than twice the old planning time? The time does,
+  since a search that gave up would miss copies. The README's limits say which icons that affects.
 
 ## Rules that must always hold
 1. An icon at rest is exactly the one that I supplied, point for point.
@@ -27,6 +32,7 @@
 ## Other rules
 - A turn's angle and scale are those of the least-squares fit of the corners. An angle that moves no
   corner by more than 0.5% of the box's diagonal counts as none.
+- In a turned copy, points in a row that differ only after the twelfth digit count as one.
 - A piece is paired one to one if it neither splits nor merges. That includes one that would have
   split, but can't be cut.
 - If the point limit makes the other pieces shed detail or shrink away, a piece that turns alone
@@ -53,5 +59,6 @@
 - An interruption may drop a piece or a hole that's smaller than the tolerance in every direction,
   unless it turns. A change from rest drops nothing that can be seen.
 - After a change's first instant, and until it ends, outlines run one way and holes the other,
-  whichever way they were supplied. A ring that turns, and has next to no area, may run either way.
+  whichever way they were supplied. A ring that turns may run either way if it has no area, or is
+  thinner than the 2.1% that a copy may be off by.
 - A negative duration, or a tolerance that's negative or NaN, is the caller's mistake and panics.

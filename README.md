@@ -1,7 +1,8 @@
 # morph
 Morphs one icon into another, such as a play triangle into two pause bars. If it's redirected
-midway, it carries on from the shape that's on the screen. You supply polygons with holes, the
-changes and the time, and it returns the outlines to draw.
+midway, it carries on from the shape that's on the screen. An icon that's only the old one turned,
+like an arrow, turns. You supply polygons with holes, the changes and the time, and it returns the
+outlines to draw.
 
 Add it to a Stet program with `stet add DIR local/morph`, where DIR is this folder.
 
@@ -47,28 +48,55 @@ fewer than three, or a coordinate that's NaN or beyond ±1e100.
 | `easing` | `:smooth` | `:smooth` starts and ends slowly, and `:linear` keeps one speed. |
 | `tolerance` | `0.01` | How far an edge may shift at an interruption, in the icons' units. |
 | `max_points` | `1024` | The most points in one frame. Allow about three times your largest icon. |
+| `turning` | `true` | Whether turned copies turn. With `false`, they change like any other shape. |
 
 If a change would need more than `max_points`, the old shape smoothly loses detail first, and at
 worst shrinks away before the new one grows.
 
-demo/main.stet draws eleven changes as rows of frames:
+demo/main.stet draws fifteen changes as rows of frames:
 
     stet build demo/main.stet -o tmp/demo && tmp/demo > tmp/frames.svg
+
+## Turning
+A shape is a *turned copy* of another if one rotation, even scaling and shift lay the old on the
+new: piece on piece, hole on hole and corner on corner. A mirror image isn't one. Every point that
+you list is a corner, but one that's listed twice in a row counts once.
+
+**The line is at 2.1%.** The shapes are laid center on center, with one outermost corner met
+exactly. It's a copy if every corner then lands within 2.1% of the diagonal of the larger of their
+two boxes, at the same scale, and within 3% of the smaller. So it's always a copy if some fit is
+within 0.5% of the diagonal of the new shape's box, and never if none is within 3%.
+
+The first of these that applies decides what turns. A piece always turns with its holes.
+1. Pieces that are the same, and in the same place, in both icons stay still, and the rest turns as
+   one body if it's a turned copy.
+2. The whole icon turns as one body, if it's a turned copy.
+3. Each piece that's paired, one to one, with a turned copy of itself turns alone.
+
+It turns about the point that the rotation, scaling and shift leave in place, by the smallest angle
+that fits. Its angle and size follow the easing, and differences from rounding are blended in. A
+copy that needs no angle slides and scales. If both ways round are as short, the change back goes
+the other way. A shape that's redirected to another copy turns on from where it is.
+
+What turns gains no points and loses no detail, so it can take the whole of `max_points`.
 
 ## What's proved
 These hold for every call that returns.
 - No frame has more than `max_points` points, after any number of interruptions. Planning counts
-  the points of each route that it tries, and its last resort is proved to fit.
+  the points of each route that it tries, and its last resort is proved to fit. That the pieces that
+  turn leave room for it is checked at run time.
 - A change lasts exactly `duration`. At rest, the output is exactly the last icon that was accepted.
 - Asking for the target again alters no moving frame, nor when the change ends. That another listing
   of it is recognized, and that a different icon isn't mistaken for it, is only tested.
 - At the instant of a change that takes any time, the output is exactly what was visible. That the
   following frames carry on from it is only tested.
-- A change has one part, or two if it first sheds detail or shrinks away. Within a part, nothing
-  leaps: easing never turns back or exceeds 1.5 times the average speed, each part is played at one
-  pace, and each point moves steadily along a straight line. These are proved one by one, allowing
-  for rounding, and the last for coordinates within ±1e6. Turning the time into a fraction, and that
-  the parts meet each other and the new icon, are only tested.
+- For pieces that don't turn, a change has one part, or two if it first sheds detail or shrinks away.
+  Within a part, nothing leaps: easing never turns back or exceeds 1.5 times the average speed, each
+  part is played at one pace, and each point moves steadily along a straight line. These are proved
+  one by one, allowing for rounding, and the last for coordinates within ±1e6. Turning the time into
+  a fraction, and that the parts meet each other and the new icon, are only tested.
+- A turn is played over the whole change, and in each frame all of its corners, holes included, are
+  placed with the same pivot and angle. That this keeps its shape and doesn't leap is only tested.
 - An icon is refused for just the reasons above, and a refusal changes nothing.
 
 ## What's only tested
@@ -77,6 +105,9 @@ These hold for every call that returns.
 - No point moves faster than a set limit, from a change's first moving frame until it's at rest.
 - The frames in between, and when they end, don't depend on a ring's direction or first point, or on
   the order of pieces and holes.
+- Which shapes are turned copies, what turns, and its angle, direction and pivot. It keeps its shape
+  and its points through any clicks among its copies.
+- With `turning` off, or with no turned copy, nothing turns and no frame is affected.
 - Corners are kept, and the alignment and the one-to-one pairing are the best of all those that a
   brute-force search finds, by measurements of its own.
 - No outline crosses itself between any two of the demo's icons from rest, when a convex piece
@@ -88,15 +119,16 @@ These hold for every call that returns.
 - That calls return.
 
 ## What's checked at run time
-Some indexes and sums, and that `duration` and `tolerance` aren't negative. A check that fails
-panics.
+Some indexes and sums, that what turns leaves room for the other pieces, and that `duration` and
+`tolerance` aren't negative. A check that fails panics.
 
 ## Limits
-Points move in straight lines, so rings can cross during a change. An outline can cross itself, as
-when a left arrow becomes a right arrow. Two holes can cross each other, and a hole can leave its
-piece, where it's drawn as a blot, as when a window becomes a letter C. Concave outlines are the
-usual cause, but a thin convex ring can do it too. Among 49 ordinary icons, about one change in 17
-showed a crossing, from rest.
+Where a piece doesn't turn, its points move in straight lines, so rings can cross during a change.
+An outline can cross itself, as when a left arrow becomes a right arrow with `turning` off. Two
+holes can cross each other, and a hole can leave its piece, where it's drawn as a blot, as when a
+window becomes a letter C. Concave outlines are the usual cause, but a thin convex ring can do it
+too. Among 49 ordinary icons, with `turning` off, about one change in 17 showed a crossing, from
+rest.
 
 Interruptions make that likelier, since a frame between two convex icons may be concave, and so may
 the parts of a split. With three quick clicks among all the demo's icons, an outline crossed itself
@@ -105,8 +137,17 @@ in 10 to 15% of runs.
 A change that's taken back is planned afresh, and not played backward. Rarely, the parts of a split
 then don't go back the way they came, as when a letter C has begun to split into nine squares.
 
+Pieces that turn alone are paired by size and position, afresh at each click. So two that lie over
+each other, like a clock's hands, may change into each other instead of turning.
+
 Pairing is accurate to about nine digits, so keep an icon's pieces together. One that's 100,000
 times farther away than the others are from each other can make them pair wrongly.
 
 A frame takes microseconds. `go_to` does the planning, which takes about 2 ms for outlines of 100
 points, up to 0.1 s for 1,000, and about 10 s for 10,000.
+
+Looking for turned copies adds from nothing to about 80% to that, and a turn is usually quicker to
+plan than a blend. slow/planning.stet measures it. It can more than double the time for icons with
+dozens or hundreds of small pieces or holes that are all alike, and for a hole of thousands of
+points in a disc. Up to 1,024 points, that was usually 2 to 3 times. The worst was a circle of 100
+dots that only just fails to be a copy, at 6 ms instead of 0.25 ms.
