@@ -1,20 +1,10 @@
 # Notes
 
 ## Open questions about the spec
-- Is a piece "the same, and in the same place" if it differs by rounding? It's taken to be, if every
-  corner is within 0.1% of the diagonal of the icon's box, and 0.5% of its own. Otherwise a square
-  frame that's off by 0.01 would spin along with the arrow inside it.
-- Is a point in the middle of a straight edge a corner? It's taken to be, so a shape that has one
-  isn't a turned copy of a shape that doesn't.
-- Which gives way if the smallest angle that fits would bend a shape that a larger one keeps? With
-  close corners, as on a disc with an arrow for a hole, the disc also fits a corner or two short of
-  the arrow's angle. Rule 7 wins: a fit gives way to one that's twice as close, if that's only a few
-  degrees farther (13° for a miss of 0.5%), or if the first is off by more than 1%.
-- Should a piece that's turning alone keep its partner when it's redirected? It's paired afresh, like
-  any other. If that gives it a partner that isn't its copy, as can happen to a clock's two hands,
-  it changes from its visible shape. Preferring copies would change how pieces are paired.
-- Which gives way if finding a copy would take more than twice the old planning time? The time does,
-  since a search that gave up would miss copies. The README's limits say which icons that affects.
+- How long is the way back if the change that's taken back had itself interrupted another? The icon
+  then never reached the icon that it returns to. Say that A goes to B, is sent back at 60ms, and is
+  sent to B again at 61ms. Matching that last 1ms would make it jump most of the way to B, so rule 2
+  wins: the return also gets what the interrupted change had left, here 240ms, up to the duration.
 
 ## Rules that must always hold
 1. An icon at rest is exactly the one that I supplied, point for point.
@@ -28,15 +18,22 @@
 6. An icon that's refused changes nothing.
 7. What turns keeps its shape in every frame, however often I redirect it among its turned copies.
    Only its angle, size and place change, apart from the small differences between the copies.
+8. With quick returns off, every change takes my duration.
+9. With them on, only a change that's taken back is ever shortened, and none takes longer than my
+   duration. Only the time changes: the way back goes through the same shapes.
 
 ## Other rules
+- A piece is "the same, and in the same place" if every corner is within 0.1% of the diagonal of the
+  icon's box, and 0.5% of its own.
+- A fit gives way to one at a larger angle that's twice as close, if that's only a few degrees
+  farther (13° for a miss of 0.5%), or if the first is off by more than 1%.
 - A turn's angle and scale are those of the least-squares fit of the corners. An angle that moves no
   corner by more than 0.5% of the box's diagonal counts as none.
 - In a turned copy, points in a row that differ only after the twelfth digit count as one.
 - A piece is paired one to one if it neither splits nor merges. That includes one that would have
   split, but can't be cut.
 - If the point limit makes the other pieces shed detail or shrink away, a piece that turns alone
-  still keeps all of its points, and takes the whole duration.
+  still keeps all of its points, and turns throughout the change.
 - Pieces are paired by their bounding boxes and areas, and as many are paired as can be. Holes are
   paired in the same way, by their place within their piece.
 - Travel is the sum of the squared distances that the points move, measured with the two outlines
@@ -51,7 +48,13 @@
 - A hole with no partner closes toward a filled part of its piece.
 - An icon may have no pieces, which makes another appear or disappear.
 - Rings that cross themselves, have no area or repeat their first point are accepted.
-- A change that interrupts another takes the full duration, and its easing starts again.
+- A change that interrupts another takes the full duration, unless it's a quick return. Either way,
+  its easing starts again.
+- A quick return is a change too, and can be taken back in its turn.
+- What an interrupted change had left is its remaining time. If smooth easing has left it a larger
+  share of its way than of its time, it's that share of its duration.
+- A change that's taken back at or before its start has been under way for no time. If it began from
+  rest, the icon is at rest again at once.
 - An icon is the same as the target if it differs only in the direction or first point of its rings,
   the order of its pieces and holes, or a point that's listed twice in a row. Asking for it starts
   no change, and it's the newest listing that's shown at rest.
