@@ -37,6 +37,9 @@ pub data Options {
 
   // Whether a shape that's only the old one turned, scaled or moved keeps its shape and turns.
   turning: Bool = true,
+
+  // Whether a change that's taken back returns as quickly as it went, instead of in `duration`.
+  quick_returns: Bool = false,
 } where duration >= 0s and tolerance >= 0.0
 
 claim every options: Options { options.duration >= 0s and options.tolerance >= 0.0 }
@@ -48,8 +51,18 @@ pub type Morph { pub readonly options: Options, pub readonly target: Icon, chang
     change.origin.points() <= @options.max_points and change.route.fits(@options.max_points)
   }
 
-// `origin` is what was visible at the time `start`.
-type Change { start: Duration, origin: Icon, route: Route }
+type Change {
+  start: Duration,
+  duration: Duration,
+
+  // What was visible at the time `start`.
+  origin: Icon,
+  route: Route,
+
+  // The target before this change, and whether the icon had reached it.
+  previous: Icon,
+  is_from_rest: Bool,
+}
 
 // Starts at rest on an icon.
 pub fn Morph.new(take icon: Icon, options: Options = Options {}) -> Morph fails Problem {
@@ -73,10 +86,11 @@ pub fn Morph.go_to(edit self, icon: Icon, now: Duration) fails Problem {
   claim if fails { identical(self, old self) } else { identical(@target, icon) }
   claim identical(@options, old @options)
 
-  // A new change begins on what was visible, and lasts for exactly the duration.
+  // A new change begins on what was visible, and lasts for exactly the time that it's given.
   claim if succeeds and not is_same_icon(icon, old @target) {
-    (if @options.duration > 0s { identical(@at(now), (old self).at(now)) })
-      and every time: Duration { @is_moving(time) == (time - now < @options.duration) }
+    lasts = (old self).time_to(icon, now)
+    (if lasts > 0s { identical(@at(now), (old self).at(now)) })
+      and every time: Duration { @is_moving(time) == (time - now < lasts) }
   }
 
   // Asking again changes neither when the movement ends nor any of its frames.
@@ -93,15 +107,33 @@ pub fn Morph.go_to(edit self, icon: Icon, now: Duration) fails Problem {
     tolerance = if @is_moving(now) { @options.tolerance } else { 0.0 }
     origin = @at(now)
     route = plan(origin, icon, tolerance, @options.max_points, @options.turning)
-    @change = Change { start: now, origin, route }
+    @change = Change {
+      start: now,
+      duration: @time_to(icon, now),
+      origin,
+      route,
+      previous: @target,
+      is_from_rest: not @is_moving(now),
+    }
   }
 
   @target = icon
 }
 
+// Returns how long a change to an icon takes if it starts at `now`.
+fn Morph.time_to(self, icon: Icon, now: Duration) -> Duration {
+  if @options.quick_returns and @change is some(change) and @is_moving(now) {
+    if change.is_from_rest and is_same_icon(icon, change.previous) {
+      return max(now - change.start, 0s)
+    }
+  }
+
+  @options.duration
+}
+
 // Says whether the last change is unfinished, so that more frames need to be drawn.
 pub fn Morph.is_moving(self, now: Duration) -> Bool {
-  @change is some(change) and now - change.start < @options.duration
+  @change is some(change) and now - change.start < change.duration
 }
 
 // Returns what to draw. Fill each piece as a path of its own, by the even-odd rule.
@@ -111,13 +143,13 @@ pub fn Morph.at(self, now: Duration) -> Icon {
 
   // No moment of a change is treated differently from the rest.
   claim if @change is some(change) and now > change.start and @is_moving(now) {
-    elapsed = (now - change.start).float_seconds() / @options.duration.float_seconds()
+    elapsed = (now - change.start).float_seconds() / change.duration.float_seconds()
     identical(result, change.route.at(@options.easing.apply(elapsed)))
   }
 
   if @change is some(change) and @is_moving(now) {
     if now <= change.start { return change.origin }
-    elapsed = (now - change.start).float_seconds() / @options.duration.float_seconds()
+    elapsed = (now - change.start).float_seconds() / change.duration.float_seconds()
     return change.route.at(@options.easing.apply(elapsed))
   }
 

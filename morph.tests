@@ -3,8 +3,14 @@ import ./engine/geometry { Bounds }
 import ./engine/samples { box, donut, doodle, pause, play, relisted, round, solid }
 import ./engine/screen { all_points, looks_like }
 
-expect Options {}
-  == Options { duration: 300ms, easing: :smooth, tolerance: 0.01, max_points: 1024, turning: true }
+expect Options {} == Options {
+  duration: 300ms,
+  easing: :smooth,
+  tolerance: 0.01,
+  max_points: 1024,
+  turning: true,
+  quick_returns: false,
+}
 
 test "at rest, the output is the icon as it was supplied" {
   // This runs backward, has a point along an edge, and repeats its first point.

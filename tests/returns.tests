@@ -1,0 +1,125 @@
+// How long a change takes when it's taken back, with quick returns on and off.
+import morph { Easing, Icon, Morph, Options, Point, ring }
+import random
+import ../engine/samples { box, doodle, left_arrow, pause, play, relisted, solid, turned }
+import ../engine/screen { all_points }
+
+const quick = Options { easing: :linear, quick_returns: true }
+const usual = Options { easing: :linear }
+
+fn square(left: F64, top: F64) -> Icon { solid([box(left, top, left + 6.0, top + 6.0)]) }
+
+const a = square(0.0, 0.0)
+const b = square(12.0, 0.0)
+const c = square(0.0, 12.0)
+
+// Starts at rest on an icon, and asks for others at the given times.
+fn clicked(first: Icon, clicks: [(Duration, Icon)], options: Options = quick) -> Morph {
+  var button = Morph.new(first, options)
+  for (time, icon) in clicks { button.go_to(icon, time) }
+  button
+}
+
+fn has_corner(icon: Icon, corner: Point) -> Bool {
+  all_points(icon).any(point => (point - corner).length() <= 0.02)
+}
+
+fn is_square_at(frame: Icon, left: F64, top: F64 = 0.0) -> Bool {
+  frame.point_count() == 4 and all_points(square(left, top)).all(point => has_corner(frame, point))
+}
+
+fn stops_at(button: Morph, time: Duration, icon: Icon) -> Bool {
+  button.is_moving(time - 1us) and not button.is_moving(time) and button.at(time) == icon
+}
+
+test "an icon that set out 60ms ago is home 60ms later" {
+  button = clicked(a, [(0ms, b), (60ms, a)])
+  expect is_square_at(button.at(60ms), 2.4) and is_square_at(button.at(90ms), 1.2)
+  expect button.is_moving(119ms) and stops_at(button, 120ms, a)
+}
+
+test "with quick returns off, the way back takes the whole duration" {
+  button = clicked(a, [(0ms, b), (60ms, a)], usual)
+  expect is_square_at(button.at(90ms), 2.16) and stops_at(button, 360ms, a)
+}
+
+test "smooth easing is played in full over the shorter time" {
+  button = clicked(a, [(0ms, b), (120ms, a)], Options { quick_returns: true })
+  expect is_square_at(button.at(120ms), 4.22) and is_square_at(button.at(150ms), 3.56)
+  expect is_square_at(button.at(180ms), 2.11) and stops_at(button, 240ms, a)
+}
+
+test "an arrow turns back as quickly as it went" {
+  left = solid([left_arrow()])
+  button = clicked(left, [(0ms, turned(left, 90.0)), (100ms, left)])
+  expect has_corner(button.at(150ms), Point { x: 4.27, y: 9.93 }) and stops_at(button, 200ms, left)
+}
+
+test "a return to play, listed backward, goes through the usual shapes" {
+  backward = solid([play().pieces[0].outline.reversed()])
+  clicks = [(0ms, pause()), (120ms, backward)]
+  (button, slow) = (clicked(play(), clicks), clicked(play(), clicks, usual))
+  (time, slow_time) = each((150ms, 195ms), (180ms, 270ms), (210ms, 345ms))
+  (frame, expected) = (button.at(time), slow.at(slow_time))
+  expect frame.point_count() == expected.point_count()
+  expect all_points(expected).all(point => has_corner(frame, point))
+  expect stops_at(button, 240ms, backward)
+}
+
+test "a change to a third icon takes the usual duration" {
+  button = clicked(a, [(0ms, b), (60ms, c)])
+  expect is_square_at(button.at(210ms), 1.2, 6.0) and stops_at(button, 360ms, c)
+}
+
+test "a change back from rest takes the usual duration" {
+  back = each(300ms, 400ms)
+  button = clicked(a, [(0ms, b), (back, a)])
+  expect is_square_at(button.at(back + 150ms), 6.0) and stops_at(button, back + 300ms, a)
+}
+
+test "refused icons and repeated requests don't disturb a return" {
+  (out, back) = (clicked(a, [(0ms, b)]), clicked(a, [(0ms, b), (60ms, a)]))
+  var button = clicked(a, [(0ms, b)])
+  expect button.go_to(solid([ring([(0.0, 0.0), (6.0, 6.0)])]), 30ms) fails :too_few_points(0)
+  button.go_to(b, 40ms)
+  for ms in 0..=60 { expect button.at(ms * 1ms) == out.at(ms * 1ms) }
+
+  button.go_to(a, 60ms)
+  button.go_to(a, 90ms)
+  for ms in 60..=120 { expect button.at(ms * 1ms) == back.at(ms * 1ms) }
+  expect stops_at(button, 120ms, a)
+
+  button.go_to(b, 200ms)
+  expect stops_at(button, 500ms, b)
+}
+
+test "an icon that's only nearly the one before takes the usual duration" {
+  near = each(square(1e-9, 0.0), solid([box(0.0, 0.0, 6.0, 6.0), box(8.0, 8.0, 9.0, 9.0)]))
+  expect stops_at(clicked(a, [(0ms, b), (60ms, near)]), 360ms, near)
+}
+
+test "a change that's taken back before it has moved leaves the icon at rest" {
+  back = each(100ms, 40ms)
+  button = clicked(a, [(100ms, b), (back, a)])
+  expect not button.is_moving(back) and button.at(back) == a
+}
+
+test "a return changes only the time, whatever the icons" (seed: u64, easing: Easing) {
+  var rng = random.new(seed)
+  home = doodle(edit rng)
+  away = if rng.below(2) == 0 { pause() } else { turned(home, 1.0 + rng.float() * 358.0) }
+  if away == home { return }
+
+  // Each duration is a power of two of seconds, so that equal fractions of them are exactly equal.
+  options = Options { duration: 4s, easing, max_points: home.point_count() + 8 + rng.below(40) }
+  out = [250ms, 500ms, 1s, 2s][rng.below(4)]
+  listing = relisted(home, edit rng)
+  clicks = [(0s, away), (out / 2, relisted(away, edit rng)), (out, listing)]
+  slow = clicked(home, clicks, options)
+  button = clicked(home, clicks, Options { ..options, quick_returns: true })
+  for step in 0..=16 {
+    expect button.at(out + out * step / 16) == slow.at(out + 250ms * step)
+  }
+
+  expect stops_at(button, out * 2, listing) and stops_at(slow, out + 4s, listing)
+}
