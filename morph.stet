@@ -59,9 +59,9 @@ type Change {
   origin: Icon,
   route: Route,
 
-  // The target before this change, and whether the icon had reached it.
+  // The target before this change, and how much longer the icon needed to reach it.
   previous: Icon,
-  is_from_rest: Bool,
+  unfinished: Duration,
 }
 
 // Starts at rest on an icon.
@@ -113,7 +113,7 @@ pub fn Morph.go_to(edit self, icon: Icon, now: Duration) fails Problem {
       origin,
       route,
       previous: @target,
-      is_from_rest: not @is_moving(now),
+      unfinished: @time_needed(now),
     }
   }
 
@@ -123,12 +123,31 @@ pub fn Morph.go_to(edit self, icon: Icon, now: Duration) fails Problem {
 // Returns how long a change to an icon takes if it starts at `now`.
 fn Morph.time_to(self, icon: Icon, now: Duration) -> Duration {
   if @options.quick_returns and @change is some(change) and @is_moving(now) {
-    if change.is_from_rest and is_same_icon(icon, change.previous) {
-      return max(now - change.start, 0s)
+    if is_same_icon(icon, change.previous) {
+      // The way out only leads back to where it began. If that was short of the previous icon, the
+      // rest needs its time too, or the icon would jump.
+      way_out = max(now - change.start, 0s)
+      return min(way_out + change.unfinished, @options.duration)
     }
   }
 
   @options.duration
+}
+
+// Returns how much longer the icon needs to reach its target without hurrying.
+fn Morph.time_needed(self, now: Duration) -> Duration {
+  change = @change else return 0s
+  if not @is_moving(now) { return 0s }
+  remaining = change.duration - (now - change.start)
+  if now <= change.start { return remaining }
+
+  // Smooth easing starts slowly, so the icon may be behind the clock. Without that lag, a burst of
+  // clicks would use up the time and leave nearly all of the way.
+  seconds = change.duration.float_seconds()
+  elapsed = (now - change.start).float_seconds() / seconds
+  behind = max(elapsed - @options.easing.apply(elapsed), 0.0)
+  lag = Duration.from_float_seconds(seconds * behind) else panic("a lag is part of a duration")
+  remaining + lag
 }
 
 // Says whether the last change is unfinished, so that more frames need to be drawn.

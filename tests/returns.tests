@@ -123,3 +123,95 @@ test "a return changes only the time, whatever the icons" (seed: u64, easing: Ea
 
   expect stops_at(button, out * 2, listing) and stops_at(slow, out + 4s, listing)
 }
+
+test "a return that's taken back keeps its speed, however soon that is" {
+  again = each(60ms, 61ms, 90ms, 119ms)
+  button = clicked(a, [(0ms, b), (60ms, a), (again, b)])
+  expect stops_at(button, again * 2 + 180ms, b)
+  expect is_square_at(button.at(again * 2 + 30ms), 6.0)
+}
+
+test "a second brush of the pointer is taken back quickly too" {
+  button = clicked(a, [(0ms, b), (60ms, a), (90ms, b), (100ms, a)])
+  expect is_square_at(button.at(100ms), 1.6) and stops_at(button, 140ms, a)
+}
+
+test "a return to an icon that wasn't reached adds what was left, up to the duration" {
+  (back, end) = each((60ms, 300ms), (70ms, 320ms), (120ms, 420ms), (200ms, 500ms))
+  expect stops_at(clicked(a, [(0ms, b), (60ms, c), (back, b)]), end, b)
+}
+
+test "what's left counts the way that smooth easing hasn't covered yet" {
+  // At 75ms, 27/32 of the way is left. At 225ms, a quarter of the time is left, and less of the
+  // way.
+  (turn, left) = each((75ms, 253_125us), (225ms, 75ms))
+  button = clicked(a, [(0ms, b), (turn, c), (turn + 10ms, b)], Options { quick_returns: true })
+  expect stops_at(button, turn + 20ms + left, b)
+}
+
+test "an icon from two changes ago takes the usual duration" {
+  expect stops_at(clicked(a, [(0ms, b), (60ms, c), (70ms, a)]), 370ms, a)
+}
+
+fn center(icon: Icon) -> Point {
+  points = all_points(icon)
+  Point { x: points.sum(point => point.x), y: points.sum(point => point.y) } / F64(points.size)
+}
+
+// Says whether a square's change, begun at `now`, is on average at most a quarter faster than going
+// the whole distance in the usual duration. Smooth easing is up to an eighth ahead of the clock.
+fn is_unhurried(button: Morph, visible: Icon, now: Duration, whole: F64) -> Bool {
+  share = (center(button.target) - center(visible)).length() / whole
+  least = Duration.from_float_seconds(0.3 * share / 1.25) else panic("the share is finite")
+  least == 0s or button.is_moving(now + least - 1us)
+}
+
+test "a pointer that flickers on an edge never makes the icon hurry" {
+  (on, off) = (each(0ms, 1ms, 2ms, 16ms, 100ms), each(0ms, 1ms, 2ms, 16ms, 100ms))
+  var button = clicked(a, [(0ms, b)], Options { ..quick, easing: each(Easing.all) })
+  var now = each(20ms, 150ms, 280ms)
+  for click in 0..600 {
+    visible = button.at(now)
+    button.go_to(if click % 2 == 0 { a } else { b }, now)
+    expect is_unhurried(button, visible, now, 12.0)
+    now += if click % 2 == 0 { off } else { on }
+  }
+}
+
+test "whatever the clicks, only a change that's taken back is shortened, and none hurries" (
+  seed: u64,
+  easing: Easing,
+  quick_returns: Bool,
+) {
+  var rng = random.new(seed)
+  icons = [a, b, c]
+  var button = Morph.new(a, Options { easing, quick_returns })
+  var target = 0, previous = 0, now = 0s, last_click = 0s
+  for _ in 0..60 {
+    chosen = if rng.below(3) == 0 { rng.below(3) } else { previous }
+    is_taken_back = chosen == previous and button.is_moving(now)
+    visible = button.at(now)
+    button.go_to(relisted(icons[chosen], edit rng), now)
+    if chosen != target {
+      expect not button.is_moving(now + 300ms)
+      expect is_unhurried(button, visible, now, (center(b) - center(c)).length())
+      least = if quick_returns and is_taken_back { now - last_click } else { 300ms }
+      expect button.is_moving(now + least - 1us)
+      (previous, target, last_click) = (target, chosen, now)
+    }
+
+    now += rng.below([2, 20, 330][rng.below(3)]) * 1ms
+  }
+}
+
+test "extreme times and durations give finite frames, and a return that ends" {
+  longest = Duration.from_ms(Int.max_value())
+  times = [0s - longest, 0s, 5ms, longest]
+  options = Options { duration: each(0s, 1us, 300ms, longest), quick_returns: true }
+  last = each(times)
+  button = clicked(a, [(each(times), b), (each(times), a), (last, b)], options)
+  for time in times {
+    expect all_points(button.at(time)).all(point => point.is_finite())
+    if time - last >= options.duration { expect button.at(time) == b }
+  }
+}
