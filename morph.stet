@@ -51,6 +51,10 @@ pub type Morph { pub readonly options: Options, pub readonly target: Icon, chang
     change.origin.points() <= @options.max_points and change.route.fits(@options.max_points)
   }
 
+  claim if @change is some(change) {
+    0s <= change.duration <= @options.duration and change.unfinished >= 0s
+  }
+
 type Change {
   start: Duration,
   duration: Duration,
@@ -93,7 +97,16 @@ pub fn Morph.go_to(edit self, icon: Icon, now: Duration) fails Problem {
       and every time: Duration { @is_moving(time) == (time - now < lasts) }
   }
 
-  // Asking again changes neither when the movement ends nor any of its frames.
+  // Only a change that's taken back is ever shortened, and none takes longer than the duration.
+  claim if succeeds and not is_same_icon(icon, old @target) {
+    lasts = (old self).time_to(icon, now)
+    0s <= lasts <= @options.duration
+      and (lasts == @options.duration
+        or (@options.quick_returns and (old self).is_taken_back(icon, now)))
+  }
+
+  // Asking again changes neither when the movement ends, nor any of its frames, nor its return.
+  claim if is_same_icon(icon, old @target) { identical(@change, old @change) }
   claim if is_same_icon(icon, old @target) {
     every time: Duration {
       @is_moving(time) == (old self).is_moving(time)
@@ -118,6 +131,10 @@ pub fn Morph.go_to(edit self, icon: Icon, now: Duration) fails Problem {
   }
 
   @target = icon
+}
+
+spec fn Morph.is_taken_back(self, icon: Icon, now: Duration) -> Bool {
+  @is_moving(now) and @change is some(change) and is_same_icon(icon, change.previous)
 }
 
 // Returns how long a change to an icon takes if it starts at `now`.
@@ -145,9 +162,9 @@ fn Morph.time_needed(self, now: Duration) -> Duration {
   // clicks would use up the time and leave nearly all of the way.
   seconds = change.duration.float_seconds()
   elapsed = (now - change.start).float_seconds() / seconds
-  behind = max(elapsed - @options.easing.apply(elapsed), 0.0)
+  behind = elapsed - @options.easing.apply(elapsed)
   lag = Duration.from_float_seconds(seconds * behind) else panic("a lag is part of a duration")
-  remaining + lag
+  remaining + max(lag, 0s)
 }
 
 // Says whether the last change is unfinished, so that more frames need to be drawn.
