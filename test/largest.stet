@@ -68,5 +68,16 @@ fn main() {
     }
   }
 
+  // A change that's taken back is over as quickly as it went.
+  for i, home in icons {
+    var brushed = Morph.new(home, Options { quick_returns: true })
+    brushed.go_to(icons[(i + 1) % icons.size], 0ms)
+    began = Clock.monotonic()
+    brushed.go_to(home, 60ms)
+    slowest = max(slowest, Clock.monotonic() - began)
+    if brushed.at(90ms).point_count() > limit { panic("a frame has too many points") }
+    if brushed.is_moving(120ms) or brushed.at(120ms) != home { panic("the icon isn't home") }
+  }
+
   Console.print("The slowest change took {slowest} to plan.")
 }
