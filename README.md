@@ -44,11 +44,12 @@ fewer than three, or a coordinate that's NaN or beyond ±1e100.
 
 | Option | Default | Meaning |
 |-|-|-|
-| `duration` | `300ms` | How long each change takes. With `0s`, icons are swapped at once. |
+| `duration` | `300ms` | How long each change takes, unless it's a quick return. With `0s`, icons are swapped at once. |
 | `easing` | `:smooth` | `:smooth` starts and ends slowly, and `:linear` keeps one speed. |
 | `tolerance` | `0.01` | How far an edge may shift at an interruption, in the icons' units. |
 | `max_points` | `1024` | The most points in one frame. Allow about three times your largest icon. |
 | `turning` | `true` | Whether turned copies turn. With `false`, they change like any other shape. |
+| `quick_returns` | `false` | Whether a change that's taken back returns as quickly as it went. |
 
 If a change would need more than `max_points`, the old shape smoothly loses detail first, and at
 worst shrinks away before the new one grows.
@@ -56,6 +57,20 @@ worst shrinks away before the new one grows.
 demo/main.stet draws fifteen changes as rows of frames:
 
     stet build demo/main.stet -o tmp/demo && tmp/demo > tmp/frames.svg
+
+## Quick returns
+A change is *taken back* when, while it's still moving, you ask for the icon that was the target
+before it, however you list that icon. With `quick_returns` on, the way back is shortened to match
+the way out. An icon that set out from rest 60ms ago is home 60ms later, with either easing, and
+then stops moving. So a pointer that only brushes a button doesn't leave it drifting.
+
+Only the time changes. The way back goes through the same shapes, with the easing played in full.
+Any other change takes `duration`, and no return takes longer.
+
+If the change that's taken back had interrupted another, the icon never reached the one that it
+returns to. So that it doesn't jump, the return also gets what the interrupted change had left. With
+linear easing, say that A goes to B at 0ms, back to A at 60ms, and to B again at 90ms. That takes
+30ms, plus the 240ms that were left of the way to B.
 
 ## Turning
 A shape is a *turned copy* of another if one rotation, even scaling and shift lay the old on the
@@ -85,7 +100,12 @@ These hold for every call that returns.
 - No frame has more than `max_points` points, after any number of interruptions. Planning counts
   the points of each route that it tries, and its last resort is proved to fit. That the pieces that
   turn leave room for it is checked at run time.
-- A change lasts exactly `duration`. At rest, the output is exactly the last icon that was accepted.
+- A change lasts exactly `duration`, unless `quick_returns` is on and it takes another back. None
+  lasts longer. At rest, the output is exactly the last icon that was accepted.
+- With `quick_returns` on, an icon that sets out from rest and is taken back is home after exactly
+  as long again. One that sets out in mid-change and is taken back arrives no sooner than if it had
+  been left alone, if times run forward and are within a century of 0. Just how long that takes is
+  only tested, and so is recognizing the earlier icon in another listing.
 - Asking for the target again alters no moving frame, nor when the change ends. That another listing
   of it is recognized, and that a different icon isn't mistaken for it, is only tested.
 - At the instant of a change that takes any time, the output is exactly what was visible. That the
@@ -102,7 +122,10 @@ These hold for every call that returns.
 ## What's only tested
 - Just after an interruption, the filled area and its edges are within `tolerance` of what they
   were, and finer detail has been dropped. Just before the end, the area is that of the new icon.
-- No point moves faster than a set limit, from a change's first moving frame until it's at rest.
+- With `quick_returns` off, no point moves faster than a set limit, from a change's first moving
+  frame until it's at rest.
+- A quick return has the frames of the usual one, in less time. However a sliding square is clicked
+  to and fro, no change is on average more than a quarter faster than its longest change from rest.
 - The frames in between, and when they end, don't depend on a ring's direction or first point, or on
   the order of pieces and holes.
 - Which shapes are turned copies, what turns, and its angle, direction and pivot. It keeps its shape
@@ -119,8 +142,8 @@ These hold for every call that returns.
 - That calls return.
 
 ## What's checked at run time
-Some indexes and sums, that what turns leaves room for the other pieces, and that `duration` and
-`tolerance` aren't negative. A check that fails panics.
+Some indexes, sums and conversions, that what turns leaves room for the other pieces, and that
+`duration` and `tolerance` aren't negative. A check that fails panics.
 
 ## Limits
 Where a piece doesn't turn, its points move in straight lines, so rings can cross during a change.
@@ -136,9 +159,12 @@ in 10 to 15% of runs.
 
 A change that's taken back is planned afresh, and not played backward. Rarely, the parts of a split
 then don't go back the way they came, as when a letter C has begun to split into nine squares.
+A quick return plays all of its way back in the shorter time, so such a detour can look like a
+flicker. So can shrinking away and growing again, if `max_points` leaves no room for anything else.
 
 Pieces that turn alone are paired by size and position, afresh at each click. So two that lie over
-each other, like a clock's hands, may change into each other instead of turning.
+each other, like a clock's hands, may change into each other instead of turning. That can happen in
+mid-turn: a piece that's turning alone ought to go on turning when it's redirected, but may not yet.
 
 Pairing is accurate to about nine digits, so keep an icon's pieces together. One that's 100,000
 times farther away than the others are from each other can make them pair wrongly.
