@@ -124,8 +124,9 @@ These hold for every call that returns.
   were, and finer detail has been dropped. Just before the end, the area is that of the new icon.
 - With `quick_returns` off, no point moves faster than a set limit, from a change's first moving
   frame until it's at rest.
-- A quick return has the frames of the usual one, in less time. However a sliding square is clicked
-  to and fro, no change is on average more than a quarter faster than its longest change from rest.
+- A quick return of a change from rest has the frames of the usual return, in less time.
+- However a sliding square is clicked to and fro, no change is on average more than a quarter faster
+  than its longest change from rest.
 - The frames in between, and when they end, don't depend on a ring's direction or first point, or on
   the order of pieces and holes.
 - Which shapes are turned copies, what turns, and its angle, direction and pivot. It keeps its shape
