@@ -97,27 +97,32 @@ What turns gains no points and loses no detail, so it can take the whole of `max
 
 ## What's proved
 These hold for every call that returns.
-- No frame has more than `max_points` points, after any number of interruptions. Planning counts
-  the points of each route that it tries, and its last resort is proved to fit. That the pieces that
-  turn leave room for it is checked at run time.
-- A change lasts exactly `duration`, unless `quick_returns` is on and it takes another back. None
-  lasts longer. At rest, the output is exactly the last icon that was accepted.
-- With `quick_returns` on, an icon that sets out from rest and is taken back is home after exactly
-  as long again. One that sets out in mid-change and is taken back arrives no sooner than if it had
-  been left alone, if times run forward and are within a century of 0. Just how long that takes is
-  only tested, and so is recognizing the earlier icon in another listing.
-- Asking for the target again alters no moving frame, nor when the change ends. That another listing
-  of it is recognized, and that a different icon isn't mistaken for it, is only tested.
-- At the instant of a change that takes any time, the output is exactly what was visible. That the
-  following frames carry on from it is only tested.
-- For pieces that don't turn, a change has one part, or two if it first sheds detail or shrinks away.
-  Within a part, nothing leaps: easing never turns back or exceeds 1.5 times the average speed, each
-  part is played at one pace, and each point moves steadily along a straight line. These are proved
-  one by one, allowing for rounding, and the last for coordinates within ±1e6. Turning the time into
-  a fraction, and that the parts meet each other and the new icon, are only tested.
-- A turn is played over the whole change, and in each frame all of its corners, holes included, are
-  placed with the same pivot and angle. That this keeps its shape and doesn't leap is only tested.
+- No frame has more than `max_points` points, after any number of interruptions. That what turns
+  leaves room for the other pieces is checked at run time.
+- At rest, the output is exactly the last icon that was accepted.
 - An icon is refused for just the reasons above, and a refusal changes nothing.
+- Asking for the target again alters no moving frame, nor when the change ends.
+- A change lasts exactly `duration`, unless it's a quick return. None lasts longer.
+- With `quick_returns` on, an icon that sets out from rest and is taken back is home after exactly
+  as long again.
+- If it sets out in mid-change and is taken back, it arrives no sooner than if it had been left
+  alone, as long as times run forward and are within a century of 0. Just when it arrives is only
+  tested.
+- At the instant of a change that takes any time, the output is exactly what was visible.
+- Easing never turns back, or exceeds 1.5 times the change's average speed.
+- In a piece that doesn't turn, each point moves along a straight line, in step with the easing. It
+  takes two lines, one after the other, if the shape first sheds detail or shrinks away. This allows
+  for rounding, and is for coordinates within ±1e6.
+- In each frame of a turn, all the corners, holes included, are placed by the same pivot and angle.
+
+The proofs leave two gaps.
+- **Telling icons apart.** The rules about asking again and about how long a change lasts depend on
+  whether two icons are the same. It's proved that an identical listing is recognized. That another
+  listing is too, and that a different icon isn't mistaken for it, is only tested.
+- **That the icon never jumps.** The rules about movement are proved one by one, and say nothing of
+  how far a point goes. It's only tested that a change carries on from what was visible, keeps pace
+  with the clock, has no break between its two lines and ends on the new icon. The same goes for a
+  turn being steady and keeping its shape. A quick return has no speed limit: see Limits.
 
 ## What's only tested
 - Just after an interruption, the filled area and its edges are within `tolerance` of what they
