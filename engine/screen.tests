@@ -87,3 +87,24 @@ pub fn crosses(ring: Ring, other: Ring) -> Bool {
 
   false
 }
+
+// Returns the farthest that a point of a frame is from an icon's edges.
+pub fn stray(frame: Icon, icon: Icon) -> F64 {
+  rings = icon.pieces.flat_map(piece => piece.rings())
+  gaps = all_points(frame).map(point => {
+    rings.map(ring => distance_to_ring(point, ring)).min() else F64.infinity()
+  })
+
+  gaps.max() else 0.0
+}
+
+// Says whether each of an icon's pieces is drawn in a frame, perhaps with extra points on its
+// edges.
+pub fn shows(frame: Icon, icon: Icon, tolerance: F64 = 0.06) -> Bool {
+  icon.pieces.all(piece => frame.pieces.any(other => {
+    (wanted, drawn) = (Icon { pieces: [piece] }, Icon { pieces: [other] })
+    points = all_points(drawn)
+    stray(drawn, wanted) <= tolerance
+      and all_points(wanted).all(corner => points.any(p => (p - corner).length() <= tolerance))
+  }))
+}

@@ -3,18 +3,7 @@
 import morph { Icon, Morph, Options, Piece }
 import random
 import ../engine/samples { box, donut, doodle, pause, play, round, solid }
-import ../engine/screen { all_points, distance_to_ring }
-
-// Returns how far the corners of one frame can be from the edges of the next. Unlike a comparison
-// of pixels, this sees a shift that's much smaller than a pixel.
-fn edge_shift(before: Icon, after: Icon) -> F64 {
-  rings = after.pieces.flat_map(piece => piece.rings())
-  gaps = all_points(before).map(corner => {
-    rings.map(ring => distance_to_ring(corner, ring)).min() else F64.infinity()
-  })
-
-  gaps.max() else 0.0
-}
+import ../engine/screen { stray }
 
 // Leaves out the rings that an interruption may drop.
 fn without_specks(icon: Icon, tolerance: F64) -> Icon {
@@ -32,7 +21,7 @@ test "an interruption drops the detail that's within the tolerance" {
   expect before.point_count() == 256 and after.point_count() <= 128 + 3
 
   // Halving a circle's points shifts its edges four times as far, so this much is always usable.
-  expect tolerance / 4.0 < edge_shift(before, after) <= tolerance
+  expect tolerance / 4.0 < stray(before, after) <= tolerance
 }
 
 test "an interruption drops a piece or a hole only if it's within the tolerance" {
@@ -71,7 +60,7 @@ test "no click shifts an edge by more than the tolerance, or at all from rest" (
     allowed = (if button.is_moving(now) { options.tolerance } else { 0.0 }) + 1e-6
     before = without_specks(button.at(now), allowed)
     button.go_to(icons[chosen], now)
-    expect edge_shift(before, button.at(now + 1us)) <= allowed
+    expect stray(before, button.at(now + 1us)) <= allowed
     now += rng.below(400) * 1ms
   }
 }

@@ -7,6 +7,7 @@ import random
 import ../demo/icons
 import ../engine/samples { relisted, solid, tilted_polygon }
 import ../engine/screen { all_points, crosses }
+import ./buttons { frames }
 
 // These are made of convex pieces, without holes.
 fn convex_icons() -> List<Icon> {
@@ -16,11 +17,6 @@ fn convex_icons() -> List<Icon> {
 fn demo_icons() -> List<Icon> {
   concave = [icons.cross(), icons.check(), icons.star()]
   convex_icons() + concave + [icons.radio_off(), icons.radio_on(), icons.window()]
-}
-
-// Returns ten frames from across a change.
-fn frames(button: Morph, start: Duration) -> List<Icon> {
-  List.filled_by(10, i => button.at(start + 15ms + i * 30ms))
 }
 
 fn crosses_itself(frame: Icon) -> Bool {
