@@ -43,6 +43,22 @@ test "a shape that's symmetric but for rounding doesn't turn on to its exact fit
   expect degrees_of(solid([points]), turned(solid([points]), 360.0 / F64(corners))) == 0.0
 }
 
+test "a turned copy of a symmetric shape never goes past its nearest fit" (seed: u64) {
+  var rng = random.new(seed)
+  for _ in 0..20 {
+    folds = 2 + rng.below(7)
+    shape = turned(solid([round(12.0, 12.0, 10.0, 2 * folds, dent: 0.6)]), 360.0 * rng.float())
+
+    // These are on both sides of the line between a copy and another shape.
+    nudge = 1.5 * rng.float()
+    bent = with_each_point(shape, p => p + Point { x: rng.float(), y: rng.float() } * nudge)
+    other = turned(bent, 360.0 * rng.float(), 0.5 + rng.float())
+    if turn_of(shape, other) is some(turn) {
+      expect turn.angle.abs().to_degrees() <= 180.0 / F64(folds) + 0.01
+    }
+  }
+}
+
 test "a shape whose corners are close together turns to its exact fit" {
   disc = round(12.0, 12.0, 10.0, each(48, 200, 1000))
   icon = each(

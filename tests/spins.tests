@@ -1,8 +1,10 @@
 // A shape never turns farther than it has to.
-import morph { Icon, ring }
+import math { tau }
+import morph { Icon, Point, ring }
+import random
 import ../demo/icons { grid, menu, play, stop }
-import ../engine/samples { box, solid }
-import ../engine/screen { shows, stray }
+import ../engine/samples { box, relisted, round, solid, turned, with_each_point }
+import ../engine/screen { longest_move, shows, stray }
 import ./buttons { clicked, frames }
 
 fn plus() -> Icon {
@@ -52,4 +54,45 @@ fn slanted_menu(by: F64) -> Icon {
 
 test "a menu with its top bar nudged doesn't turn" {
   expect shows(clicked(menu(), [(0ms, slanted_menu(0.5))]).at(150ms), slanted_menu(0.25))
+}
+
+// A random icon that looks the same after one of `folds` equal turns about (12, 12).
+fn symmetric(folds: Size, edit rng: random.Rng) -> Icon {
+  (stretch, dent) = (0.3 + 0.5 * rng.float(), 0.3 + 0.6 * rng.float())
+  arm = solid([box(17.0, 12.0 - stretch, 23.0, 13.0 + stretch)])
+  arms = List.filled_by(folds, i => turned(arm, 360.0 * F64(i) / F64(folds)).pieces[0])
+  kinds = [
+    solid([round(12.0, 12.0, 10.0, 2 * folds, dent)]),
+    solid([round(12.0, 12.0, 10.0, max(folds, 3) * folds)]),
+    Icon { pieces: arms },
+  ]
+
+  turned(kinds[rng.below(kinds.size)], 360.0 * rng.float())
+}
+
+fn offset(length: F64, edit rng: random.Rng) -> Point {
+  angle = tau * rng.float()
+  Point { x: angle.cos(), y: angle.sin() } * length
+}
+
+test "a symmetric icon stays where it is when some of its corners are nudged" (seed: u64) {
+  var rng = random.new(seed)
+  for _ in 0..20 {
+    // Rounding leaves some icons only nearly symmetric. The nudges are either side of the line.
+    places = [2, 12][rng.below(2)]
+    icon = with_each_point(symmetric(2 + rng.below(5), edit rng), point => {
+      Point { x: point.x.round_to(places), y: point.y.round_to(places) }
+    })
+
+    (nudge, odds) = (0.2 + 0.7 * rng.float(), 1 + rng.below(4))
+    nudged = with_each_point(icon, point => {
+      if rng.below(odds) == 0 { point + offset(nudge, edit rng) } else { point }
+    })
+
+    for (from, to) in [(icon, nudged), (nudged, icon)] {
+      button = clicked(from, [(0ms, relisted(to, edit rng))])
+      expect (longest_move(button.at(1us), button.at(299_999us)) else panic("it's one change"))
+        <= 2.0 * nudge
+    }
+  }
 }
