@@ -1,10 +1,7 @@
 # Notes
 
 ## Open questions about the spec
-- How long is the way back if the change that's taken back had itself interrupted another? The icon
-  then never reached the icon that it returns to. Say that A goes to B, is sent back at 60ms, and is
-  sent to B again at 61ms. Matching that last 1ms would make it jump most of the way to B, so rule 2
-  wins: the return also gets what the interrupted change had left, here 240ms, up to the duration.
+None.
 
 ## Rules that must always hold
 1. An icon at rest is exactly the one that I supplied, point for point.
@@ -21,14 +18,17 @@
 8. With quick returns off, every change takes my duration.
 9. With them on, only a change that's taken back is ever shortened, and none takes longer than my
    duration. Only the time changes: the way back goes through the same shapes.
+10. A shape never turns farther than it has to: never by a larger angle when a smaller one, or none,
+    fits as well.
 
 ## Other rules
 - A piece is "the same, and in the same place" if every corner is within 0.1% of the diagonal of the
   icon's box, and 0.5% of its own.
-- A fit gives way to one at a larger angle that's twice as close, if that's only a few degrees
-  farther (13° for a miss of 0.5%), or if the first is off by more than 1%.
+- A fit gives way to one at a larger angle only if that's twice as close, and then only if it's just
+  a few degrees farther (13° for a miss of 0.5%), or if the first is off by more than 1%. So a copy
+  may take a fit that would itself be over the line, if that has the smaller angle.
 - A turn's angle and scale are those of the least-squares fit of the corners. An angle that moves no
-  corner by more than 0.5% of the box's diagonal counts as none.
+  corner by more than 0.5% of the box's diagonal, or by more than the fit is off, counts as none.
 - In a turned copy, points in a row that differ only after the twelfth digit count as one.
 - A piece is paired one to one if it neither splits nor merges. That includes one that would have
   split, but can't be cut.

@@ -89,9 +89,10 @@ The first of these that applies decides what turns. A piece always turns with it
 3. Each piece that's paired, one to one, with a turned copy of itself turns alone.
 
 It turns about the point that the rotation, scaling and shift leave in place, by the smallest angle
-that fits. Its angle and size follow the easing, and differences from rounding are blended in. A
-copy that needs no angle slides and scales. If both ways round are as short, the change back goes
-the other way. A shape that's redirected to another copy turns on from where it is.
+that fits. A larger angle is only taken if it fits twice as closely, so a symmetric shape that's
+nudged doesn't spin. Its angle and size follow the easing, and differences from rounding are blended
+in. A copy that needs no angle slides and scales. If both ways round are as short, the change back
+goes the other way. A shape that's redirected to another copy turns on from where it is.
 
 What turns gains no points and loses no detail, so it can take the whole of `max_points`.
 
@@ -135,7 +136,8 @@ The proofs leave two gaps.
 - The frames in between, and when they end, don't depend on a ring's direction or first point, or on
   the order of pieces and holes.
 - Which shapes are turned copies, what turns, and its angle, direction and pivot. It keeps its shape
-  and its points through any clicks among its copies.
+  and its points through any clicks among its copies. A symmetric shape never turns past its nearest
+  fit, however it's nudged.
 - With `turning` off, or with no turned copy, nothing turns and no frame is affected.
 - Corners are kept, and the alignment and the one-to-one pairing are the best of all those that a
   brute-force search finds, by measurements of its own.

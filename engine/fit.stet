@@ -37,7 +37,7 @@ fn point_count(pieces: [Piece]) -> Int {
 
 fn smallest_turn(from: [Piece], to: [Piece]) -> Turn? {
   (before, after) = (try Shape.of(from), try Shape.of(to))
-  guesses = guesses_for(before, after)
+  guesses = guesses_for(before, after, slack)
   if guesses.is_empty() { return none }
 
   var overlay = Overlay.new(from, before.frame, to, after.frame)
@@ -52,9 +52,30 @@ fn smallest_turn(from: [Piece], to: [Piece]) -> Turn? {
 
   fits = [first, second].filter_map(fit => fit)
   contenders = fits.filter(fit => not fits.any(other => fit.gives_way_to(other)))
-  fit = try contenders.min_by(fit => fit.angle().abs())
-  if fit.angle().abs() <= rounding * after.diagonal { return Turn { ends: fit.ends } }
+  found = try contenders.min_by(fit => fit.angle().abs())
+  fit = smallest_as_close(found, edit overlay, before, after)
+  if fit.needs_no_angle(after) { return Turn { ends: fit.ends } }
   Turn { ends: fit.ends, pivot: pivot(before.frame, after.frame, fit.spin), angle: fit.angle() }
+}
+
+// Returns the fit with the smallest angle, among those that are off by at most twice as much as one
+// that was found. Whether a guess passes depends on the corner that it meets exactly, so of a
+// symmetric shape's equal fits, any one may be the only one to pass.
+fn smallest_as_close(take found: Fit, edit overlay: Overlay, before: Shape, after: Shape) -> Fit {
+  // Fits within twice the rounding pass whichever corner is met, so they've all been considered.
+  if found.miss <= rounding or found.needs_no_angle(after) { return found }
+
+  // Meeting a corner exactly can put another twice as far off as the fit itself does.
+  most = 2.0 * found.miss
+  allowed = 2.0 * most * after.diagonal / found.spin.length()
+  var best = found
+  for guess in guesses_for(before, after, (_, _) => allowed) {
+    if guess.angle.abs() > best.angle().abs() + allowed { break }
+    fit = guess.fit(allowed, edit overlay, before, after) else continue
+    if fit.miss <= most and fit.angle().abs() < best.angle().abs() { best = fit }
+  }
+
+  best
 }
 
 // A shape's corners and the diagonal of their box, measured by its frame.
@@ -70,16 +91,16 @@ fn Shape.of(pieces: [Piece]) -> Shape? {
 // and scales the new shape to match, and `angle` is the turn that it undoes.
 data Guess { from: Size, to: Size, back: Point, angle: F64, slack: F64 }
 
-// Returns the guesses with the smallest angles first.
-fn guesses_for(before: Shape, after: Shape) -> List<Guess> {
+// Returns the guesses with the smallest angles first. `slack_for` takes the two boxes' diagonals.
+fn guesses_for(before: Shape, after: Shape, slack_for: fn(F64, F64) -> F64) -> List<Guess> {
   to = after.corners.find_max_by(point => point.length_squared()) else panic("it has corners")
-  (least, most) = scale_range(before, after)
+  (least, most) = scale_range(before, after, slack_for(before.diagonal, after.diagonal))
   var guesses = List<Guess>()
   for from, corner in before.corners {
     scale = corner.length()
     if not (least <= scale <= most) { continue }
     back = spin_between(after.corners[to], corner)
-    allowed = slack(before.diagonal, after.diagonal * scale)
+    allowed = slack_for(before.diagonal, after.diagonal * scale)
     guesses.push(Guess { from, to, back, angle: -back.y.atan2(back.x), slack: allowed })
   }
 
@@ -88,8 +109,7 @@ fn guesses_for(before: Shape, after: Shape) -> List<Guess> {
 
 // At any angle, a copy's corners are as far from its center as the other shape's. Returns the least
 // and the most that the new shape can be scaled by for that to hold.
-fn scale_range(before: Shape, after: Shape) -> (F64, F64) {
-  allowed = slack(before.diagonal, after.diagonal)
+fn scale_range(before: Shape, after: Shape, allowed: F64) -> (F64, F64) {
   (wanted, radii) = (before.sorted_radii(), after.sorted_radii())
   var least = 0.0, most = F64.infinity()
   for i, radius in radii {
@@ -125,14 +145,18 @@ fn first_fit(
       break
     }
 
-    if not overlay.can_pair(guess.from, guess.to, guess.back, allowed) { continue }
-    ends = overlay.lay(guess.back, allowed) else continue
-    found = Fit.of(ends, before, after)
+    found = guess.fit(allowed, edit overlay, before, after) else continue
     if best is some(fit) and not fit.gives_way_to(found) { continue }
     best = found
   }
 
   best
+}
+
+// Returns the fit that a guess leads to, if it lands every corner within `allowed` of another.
+fn Guess.fit(self, allowed: F64, edit overlay: Overlay, before: Shape, after: Shape) -> Fit? {
+  if not overlay.can_pair(@from, @to, @back, allowed) { return none }
+  Fit.of(try overlay.lay(@back, allowed), before, after)
 }
 
 // The least-squares fit of some corners to their partners. `spin` turns and scales the old shape
@@ -160,6 +184,12 @@ fn Fit.of(take ends: Tween, before: Shape, after: Shape) -> Fit {
 }
 
 fn Fit.angle(self) -> F64 { @spin.y.atan2(@spin.x) }
+
+// Nudging a corner tilts the fit a little. That's no turn if it moves the corners by less than they
+// are off anyway.
+fn Fit.needs_no_angle(self, after: Shape) -> Bool {
+  @angle().abs() <= max(rounding, @miss) * after.diagonal
+}
 
 // Where corners are close together, a shape also fits a few corners short of its true angle, but it
 // would bend on the way. So a much closer fit wins, if it's within reach.

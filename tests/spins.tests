@@ -1,6 +1,6 @@
 // A shape never turns farther than it has to.
 import math { tau }
-import morph { Icon, Point, ring }
+import morph { Icon, Options, Point, ring }
 import random
 import ../demo/icons { grid, menu, play, stop }
 import ../engine/samples { box, relisted, round, solid, turned, with_each_point }
@@ -90,9 +90,12 @@ test "a symmetric icon stays where it is when some of its corners are nudged" (s
     })
 
     for (from, to) in [(icon, nudged), (nudged, icon)] {
-      button = clicked(from, [(0ms, relisted(to, edit rng))])
-      expect (longest_move(button.at(1us), button.at(299_999us)) else panic("it's one change"))
-        <= 2.0 * nudge
+      clicks = [(0ms, relisted(to, edit rng))]
+      (button, plain) = (clicked(from, clicks), clicked(from, clicks, Options { turning: false }))
+      travel = longest_move(button.at(1us), button.at(299_999us)) else panic("it's one change")
+
+      // In a blend, the least travel in all may take one point a little farther along its edge.
+      expect travel <= 2.0 * nudge or button.at(150ms) == plain.at(150ms)
     }
   }
 }
