@@ -139,8 +139,9 @@ The proofs leave two gaps.
   and its points through any clicks among its copies. A symmetric shape never turns past its nearest
   fit, however it's nudged.
 - With `turning` off, or with no turned copy, nothing turns and no frame is affected.
-- Corners are kept, and the alignment and the one-to-one pairing are the best of all those that a
-  brute-force search finds, by measurements of its own.
+- Corners are kept, and the alignment and the one-to-one pairing by boxes and areas are the best of
+  all those that a brute-force search finds, by measurements of its own.
+- Pieces or holes that share a box, like the bars of an ×, each go the short way in a small change.
 - No outline crosses itself between any two of the demo's icons from rest, when a convex piece
   splits or merges, after one interruption among the demo's convex icons, or after a dozen clicks
   among play, pause and stop. That isn't true of all icons: see Limits.
@@ -174,8 +175,10 @@ Pieces that turn alone are paired by size and position, afresh at each click. So
 each other, like a clock's hands, may change into each other instead of turning. That can happen in
 mid-turn: a piece that's turning alone ought to go on turning when it's redirected, but may not yet.
 
-Pairing is accurate to about nine digits, so keep an icon's pieces together. One that's 100,000
-times farther away than the others are from each other can make them pair wrongly.
+Pieces that share a box are told apart by a coarse sample of their shapes, so two that differ only
+in fine detail may still trade places. Pairing is accurate to about nine digits, so keep an icon's
+pieces together. One that's 100,000 times farther away than the others are from each other can make
+them pair wrongly.
 
 A frame takes microseconds. `go_to` does the planning, which takes about 2 ms for outlines of 100
 points, up to 0.1 s for 1,000, and about 10 s for 10,000.

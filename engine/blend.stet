@@ -3,7 +3,7 @@ import ./align { align }
 import ./canonical { canonical }
 import ./cut { divide }
 import ./geometry { Bounds, filled_point_near }
-import ./pairing { Footprint, groups, partners }
+import ./pairing { footprints, groups, partners }
 import ./shapes { Icon, Piece }
 import ./tween { MovingPiece, Track, Tween, shrink_piece, shrink_ring }
 
@@ -59,9 +59,13 @@ fn blend_pieces(from: Piece, to: Piece) -> MovingPiece {
 fn reduce_holes(from: Piece, to: Piece) -> MovingPiece {
   // A hole is judged by where its piece will carry it, and not by where it is now.
   (before, after) = (Bounds.of(from.outline), Bounds.of(to.outline))
-  carried = from.holes.map(hole => Footprint.of(hole.map(point => before.carry(point, after))))
+  (carried, places) = footprints(
+    from.holes.map(hole => Piece { outline: hole.map(point => before.carry(point, after)) }),
+    to.holes.map(outline => Piece { outline }),
+  )
+
   var holes = List<List<Track>>()
-  for i, partner in partners(carried, to.holes.map(hole => Footprint.of(hole))) {
+  for i, partner in partners(carried, places) {
     holes.push(
       if partner is some(at) {
         align(from.holes[i], to.holes[at])

@@ -26,7 +26,7 @@ pub fn find_bodies(from: Icon, to: Icon, tolerance: F64) -> Bodies {
 fn piece_by_piece(from: [Piece], to: [Piece], tolerance: F64) -> Bodies {
   // Pieces are paired without their fine detail, as in any blend, but they turn with all of it.
   var simplified = List<(Size, Piece)>()
-  (before, after) = (footprints(from), footprints(to))
+  (before, after) = footprints(from, to)
   for i, piece in from {
     if simplify_piece(piece, tolerance) is some(simple) {
       simplified.push((i, canonical_piece(simple)))

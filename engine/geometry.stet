@@ -111,6 +111,11 @@ pub fn filled_point_near(piece: Piece, wanted: Point) -> Point {
 // Returns the distance from a point to a piece's filled area, which is 0 inside it.
 pub fn gap_to_piece(point: Point, piece: Piece) -> F64 {
   if crossing_heights(piece, point.x).count(y => y < point.y) % 2 == 1 { return 0.0 }
+  gap_to_edges(point, piece)
+}
+
+// Returns the distance from a point to the nearest edge of a piece's outline or holes.
+pub fn gap_to_edges(point: Point, piece: Piece) -> F64 {
   var least = F64.infinity()
   for ring in piece.rings() {
     for i, start in ring {

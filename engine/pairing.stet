@@ -1,19 +1,53 @@
-// Decides which ring becomes which, by size and position.
+// Decides which ring becomes which, by size and position, and by shape where those are alike.
 import graph
-import ./geometry { Bounds, filled_point_near, gap_to_piece, signed_area }
-import ./shapes { Piece, Ring }
+import ./geometry { Bounds, filled_point_near, gap_to_edges, gap_to_piece, signed_area }
+import ./shapes { Piece, Point, Ring }
 
-// What pairing knows about a ring.
-pub data Footprint { bounds: Bounds, area: F64 }
+// What pairing knows about a ring. `profile` is empty unless it's needed: see `footprints`.
+pub data Footprint { bounds: Bounds, area: F64, profile: List<F64> = [] }
 
 pub fn Footprint.of(ring: Ring) -> Footprint {
   Footprint { bounds: Bounds.of(ring), area: signed_area(ring).abs() }
 }
 
+// Returns the footprints of two icons' pieces. Boxes and areas can't tell apart pieces that lie
+// over each other, like the bars of an ×, so if either icon has some, shapes are compared too.
+pub fn footprints(a: [Piece], b: [Piece]) -> (List<Footprint>, List<Footprint>) {
+  var first = a.map(piece => Footprint.of(piece.outline))
+  var second = b.map(piece => Footprint.of(piece.outline))
+  if has_alike_boxes(first) or has_alike_boxes(second) {
+    for i, edit print in first { print.profile = profile(a[i], print.bounds) }
+    for i, edit print in second { print.profile = profile(b[i], print.bounds) }
+  }
+
+  (first, second)
+}
+
+// Says whether two of the boxes differ by less than a quarter of the larger one's diagonal.
+fn has_alike_boxes(prints: [Footprint]) -> Bool {
+  prints.any(print => {
+    limit = (print.bounds.diagonal() / 4.0).powi(2)
+    prints.count(other => box_mismatch(print.bounds, other.bounds) < limit) > 1
+  })
+}
+
+// How many cells there are across a profile's grid.
+const cells = 5
+
+// Returns the distance to a piece's nearest edge from the middle of each cell of a grid on its box.
+fn profile(piece: Piece, bounds: Bounds) -> List<F64> {
+  List.filled_by(cells * cells, i => {
+    place = (Point { x: F64(i % cells), y: F64(i / cells) } + 0.5) / F64(cells)
+    gap_to_edges(bounds.low + (bounds.high - bounds.low) * place, piece)
+  })
+}
+
 // Measures how different two rings are, as a squared length. Squaring makes two short moves cheaper
 // than one long one, so that pieces don't pass each other.
 fn mismatch(a: Footprint, b: Footprint) -> F64 {
-  box_mismatch(a.bounds, b.bounds) + (a.area.sqrt() - b.area.sqrt()).powi(2)
+  var total = box_mismatch(a.bounds, b.bounds) + (a.area.sqrt() - b.area.sqrt()).powi(2)
+  for i, gap in a.profile { total += (gap - b.profile[i]).powi(2) }
+  total
 }
 
 fn box_mismatch(a: Bounds, b: Bounds) -> F64 {
@@ -44,8 +78,8 @@ pub fn closest_match(at: Size, own: [Footprint], others: [Footprint]) -> Size? {
 pub fn groups(many: [Piece], few: [Piece]) -> List<List<Size>> {
   require many.size >= few.size
 
-  (parts, hosts) = (footprints(many), footprints(few))
-  nearest = many.map(piece => nearest_host(piece, few, hosts))
+  (parts, hosts) = footprints(many, few)
+  nearest = List.filled_by(many.size, i => nearest_host(many[i], parts[i], few, hosts))
   paired = trimmed(around_partners(nearest, parts, hosts), parts, hosts)
 
   // A frame that's in parts may look less like any one of them than like the piece inside it, and
@@ -109,14 +143,9 @@ fn box_of(group: [Size], parts: [Footprint]) -> Bounds {
   Bounds.around(group.map(i => parts[i].bounds))
 }
 
-pub fn footprints(pieces: [Piece]) -> List<Footprint> {
-  pieces.map(piece => Footprint.of(piece.outline))
-}
-
 // A piece can only split off from one whose box it overlaps. Among those, the filled areas decide,
 // since boxes can't tell a part of a frame from a part of what's inside it.
-fn nearest_host(piece: Piece, hosts: [Piece], prints: [Footprint]) -> Size? {
-  own = Footprint.of(piece.outline)
+fn nearest_host(piece: Piece, own: Footprint, hosts: [Piece], prints: [Footprint]) -> Size? {
   inside = filled_point_near(piece, own.bounds.center())
   indexes = List.filled_by(hosts.size, i => Size(i))
   overlapping = indexes.filter(i => prints[i].bounds.overlaps(own.bounds))
