@@ -1,7 +1,8 @@
 // A piece that's the same, and in the same place, in both icons stays still.
-import morph { Icon, Options, Point }
-import ../demo/icons { menu, stop }
-import ../engine/samples { box, solid, with_each_point }
+import morph { Icon, Morph, Options, Point }
+import random
+import ../demo/icons { menu, radio_on, stop }
+import ../engine/samples { box, doodle, relisted, round, solid, tilted_polygon, with_each_point }
 import ../engine/screen { shows }
 import ./buttons { clicked, frames }
 
@@ -30,4 +31,32 @@ test "with turning off, all of a menu slides, though two bars land where others 
 test "with turning on, those two bars stay still" {
   button = clicked(menu(), [(0ms, lowered(menu(), 5.0))])
   expect frames(button, 0ms).all(frame => shows(frame, Icon { pieces: menu().pieces[1..] }))
+}
+
+fn decoration(edit rng: random.Rng) -> Icon {
+  solid(List.filled_by(rng.below(3), _ => {
+    (size, corner) = (rng.float(), Point { x: rng.float(), y: rng.float() } * 20.0)
+    tilted_polygon(edit rng).map(point => corner + point * size)
+  }))
+}
+
+test "shared pieces never move, whatever the decorations, clicks and options" (
+  seed: u64,
+  turning: Bool,
+) {
+  var rng = random.new(seed)
+
+  // The disc has detail that an interruption could drop.
+  disc = solid([round(12.0, 12.0, 8.0, 60)])
+  common = [stop(), menu(), radio_on(), disc, doodle(edit rng)][rng.below(5)]
+  icons = List.filled_by(3, _ => both(common, decoration(edit rng)))
+  largest = icons.map(icon => icon.point_count()).max() else 0
+  max_points = largest + [0, 10, 1000][rng.below(3)]
+  var button = Morph.new(icons[0], Options { turning, max_points, tolerance: rng.float().powi(3) })
+  var now = 0s
+  for _ in 0..8 {
+    button.go_to(relisted(icons[rng.below(3)], edit rng), now)
+    for ms in [1, 150, 299] { expect shows(button.at(now + ms * 1ms), common, 1e-9) }
+    now += rng.below([20, 330][rng.below(2)]) * 1ms
+  }
 }
