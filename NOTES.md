@@ -20,10 +20,15 @@ None.
    duration. Only the time changes: the way back goes through the same shapes.
 10. A shape never turns farther than it has to: never by a larger angle when a smaller one, or none,
     fits as well.
+11. A piece that's the same, and in the same place, in both icons stays still, with turning on or
+    off, and through interruptions. That gives way only if the whole icon is a slid or turned copy,
+    or to rule 3.
 
 ## Other rules
 - A piece is "the same, and in the same place" if every corner is within 0.1% of the diagonal of the
   icon's box, and 0.5% of its own.
+- With turning off, a copy of the whole icon that leaves those pieces where they are hasn't slid or
+  turned, so they stay still.
 - A fit gives way to one at a larger angle only if that's twice as close, and then only if it's just
   a few degrees farther (13° for a miss of 0.5%), or if the first is off by more than 1%. So a copy
   may take a fit that would itself be over the line, if that has the smaller angle.
@@ -61,7 +66,7 @@ None.
   no change, and it's the newest listing that's shown at rest.
 - A time before the latest change shows the shape that the change began from.
 - An interruption may drop a piece or a hole that's smaller than the tolerance in every direction,
-  unless it turns. A change from rest drops nothing that can be seen.
+  unless it turns or stays still. A change from rest drops nothing that can be seen.
 - After a change's first instant, and until it ends, outlines run one way and holes the other,
   whichever way they were supplied. A ring that turns may run either way if it has no area, or is
   thinner than the 2.1% that a copy may be off by.

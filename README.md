@@ -52,11 +52,20 @@ fewer than three, or a coordinate that's NaN or beyond ±1e100.
 | `quick_returns` | `false` | Whether a change that's taken back returns as quickly as it went. |
 
 If a change would need more than `max_points`, the old shape smoothly loses detail first, and at
-worst shrinks away before the new one grows.
+worst shrinks away before the new one grows. Pieces that stay still or turn are left out of that.
 
 demo/main.stet draws fifteen changes as rows of frames:
 
     stet build demo/main.stet -o tmp/demo && tmp/demo > tmp/frames.svg
+
+## What stays still
+A piece that's the same, and in the same place, in both icons stays still and keeps all of its
+points, with `turning` on or off, and through interruptions. The other pieces change among
+themselves.
+
+The exception is an icon that slides or turns as a whole, where a piece may only happen to land
+where another was. With `turning` on, the rules under Turning decide. With it off, all the pieces
+are paired as usual, so a menu that slides by the spacing of its bars moves all three.
 
 ## Quick returns
 A change is *taken back* when, while it's still moving, you ask for the icon that was the target
@@ -98,8 +107,8 @@ What turns gains no points and loses no detail, so it can take the whole of `max
 
 ## What's proved
 These hold for every call that returns.
-- No frame has more than `max_points` points, after any number of interruptions. That what turns
-  leaves room for the other pieces is checked at run time.
+- No frame has more than `max_points` points, after any number of interruptions. That what turns or
+  stays still leaves room for the other pieces is checked at run time.
 - At rest, the output is exactly the last icon that was accepted.
 - An icon is refused for just the reasons above, and a refusal changes nothing.
 - Asking for the target again alters no moving frame, nor when the change ends.
@@ -135,6 +144,7 @@ The proofs leave two gaps.
   than its longest change from rest.
 - The frames in between, and when they end, don't depend on a ring's direction or first point, or on
   the order of pieces and holes.
+- Pieces that are in both icons stay still, whatever else changes, at any tolerance and point limit.
 - Which shapes are turned copies, what turns, and its angle, direction and pivot. It keeps its shape
   and its points through any clicks among its copies. A symmetric shape never turns past its nearest
   fit, however it's nudged.
@@ -151,8 +161,8 @@ The proofs leave two gaps.
 - That calls return.
 
 ## What's checked at run time
-Some indexes, sums and conversions, that what turns leaves room for the other pieces, and that
-`duration` and `tolerance` aren't negative. A check that fails panics.
+Some indexes, sums and conversions, that what turns or stays still leaves room for the other pieces,
+and that `duration` and `tolerance` aren't negative. A check that fails panics.
 
 ## Limits
 Where a piece doesn't turn, its points move in straight lines, so rings can cross during a change.

@@ -1,25 +1,61 @@
 // Decides which pieces stay still, and which turn together.
-import ./blend { blend_except }
+import ./blend { blend, blend_except }
 import ./canonical { canonical_piece, piece_key }
 import ./fit { rounding, turn_between }
 import ./geometry { Bounds }
 import ./overlay { Frame, Overlay, corners, mean }
 import ./pairing { closest_match, footprints }
 import ./shapes { Icon, Piece, Point, Ring }
-import ./simplify { simplify_piece }
+import ./simplify { simplify, simplify_piece }
 import ./turn { Turn }
-import ./tween { MovingPiece, Tween }
+import ./tween { Tween }
 
-// The pieces that turn or stay still, and the others. `from` and `to` are the others in each icon,
-// and `blend` is their movement, once the detail that's within the tolerance has been dropped.
-pub data Bodies { turns: List<Turn>, from: Icon, to: Icon, blend: Tween }
+// The pieces that stay still, those that turn, and the others. `from` and `to` are the others in
+// each icon, and `blend` is their movement, once the detail within the tolerance has been dropped.
+pub data Bodies {
+  still: Tween = Tween { pieces: [] },
+  turns: List<Turn> = [],
+  from: Icon = Icon { pieces: [] },
+  to: Icon = Icon { pieces: [] },
+  blend: Tween = Tween { pieces: [] },
+}
 
 // Both icons have to be canonical.
 pub fn find_bodies(from: Icon, to: Icon, tolerance: F64) -> Bodies {
-  turns = as_one_body(from.pieces.map(distinct), to.pieces.map(distinct))
-    else return piece_by_piece(from.pieces, to.pieces, tolerance)
+  parts = set_aside(from, to)
+  if turn_of(parts.from.pieces, parts.to.pieces) is some(turn) {
+    return Bodies { still: parts.still, turns: [turn] }
+  }
 
-  Bodies { turns, from: Icon { pieces: [] }, to: Icon { pieces: [] }, blend: Tween { pieces: [] } }
+  if as_a_whole(from, to, parts) is some(turn) { return Bodies { turns: [turn] } }
+  Bodies { ..piece_by_piece(parts.from.pieces, parts.to.pieces, tolerance), still: parts.still }
+}
+
+// The same, with turning off.
+pub fn find_stills(from: Icon, to: Icon, tolerance: F64) -> Bodies {
+  claim result.turns.is_empty()
+
+  var parts = set_aside(from, to)
+
+  // If the whole icon slides or turns, a piece may only happen to land where another was.
+  if as_a_whole(from, to, parts) is some(turn) {
+    drift = max_drift(from, to)
+    unmoved = turn.ends.pieces.count(piece => {
+      piece.outline.all(track => (track.to - track.from).length() <= drift)
+    })
+
+    if unmoved < parts.still.pieces.size { parts = Parts { still: Tween { pieces: [] }, from, to } }
+  }
+
+  others = blend(simplify(parts.from, tolerance), parts.to)
+  Bodies { still: parts.still, from: parts.from, to: parts.to, blend: others }
+}
+
+// Returns the turn of a whole icon, including the pieces that were set aside, if there are both
+// those and others.
+fn as_a_whole(from: Icon, to: Icon, parts: Parts) -> Turn? {
+  if parts.still.pieces.is_empty() or parts.from.pieces.is_empty() { return none }
+  turn_of(from.pieces, to.pieces)
 }
 
 // Turns each piece that's paired, one to one, with a turned copy of itself.
@@ -30,7 +66,8 @@ fn piece_by_piece(from: [Piece], to: [Piece], tolerance: F64) -> Bodies {
   for i, piece in from {
     if simplify_piece(piece, tolerance) is some(simple) {
       simplified.push((i, canonical_piece(simple)))
-    } else if closest_match(i, before, after) is some(j) and turn_of(from[i], to[j]) is not none {
+    } else if closest_match(i, before, after) is some(j)
+        and turn_of(from[i..=i], to[j..=j]) is not none {
       // A blend would drop this piece, but it may be in mid-turn.
       simplified.push((i, piece))
     }
@@ -38,20 +75,23 @@ fn piece_by_piece(from: [Piece], to: [Piece], tolerance: F64) -> Bodies {
 
   simplified = simplified.sorted_by(((_, piece)) => piece_key(piece))
   var turns = List<Turn>(), from_taken = Set<Size>(), to_taken = Set<Size>()
-  blend = blend_except(simplified.map(((_, piece)) => piece), to, (at, j) => {
-    // An icon of one piece has already been tried as one body.
+  others = blend_except(simplified.map(((_, piece)) => piece), to, (at, j) => {
+    // A single piece has already been tried as one body.
     if from.size == 1 and to.size == 1 { return false }
     i = simplified[at].0
-    turns.push(turn_of(from[i], to[j]) else return false)
+    turns.push(turn_of(from[i..=i], to[j..=j]) else return false)
     from_taken.add(i)
     to_taken.add(j)
     true
   })
 
-  Bodies { turns, from: without(from, from_taken), to: without(to, to_taken), blend }
+  Bodies { turns, from: without(from, from_taken), to: without(to, to_taken), blend: others }
 }
 
-fn turn_of(from: Piece, to: Piece) -> Turn? { turn_between([distinct(from)], [distinct(to)]) }
+fn turn_of(from: [Piece], to: [Piece]) -> Turn? {
+  if from.size != to.size { return none }
+  turn_between(from.map(distinct), to.map(distinct))
+}
 
 // Drops each corner that only floating point tells from the one before. Turning would merge those
 // in some frames and not in others, which then wouldn't be copies of each other.
@@ -80,42 +120,36 @@ fn without(pieces: [Piece], taken: Set<Size>) -> Icon {
   Icon { pieces: others }
 }
 
-// Returns turns that cover all of some canonical pieces, if they turn as one body, apart from any
-// that stay still.
-fn as_one_body(from: [Piece], to: [Piece]) -> List<Turn>? {
-  if from.size != to.size or from.is_empty() { return none }
+// The pieces that are the same, and in the same place, in two icons, and what's left of each icon.
+data Parts { still: Tween, from: Icon, to: Icon }
 
-  parts = set_aside(from, to)
-  if not parts.still.is_empty() {
-    still = Turn { ends: Tween { pieces: parts.still } }
-    if parts.from.is_empty() { return [still] }
-    if turn_between(parts.from, parts.to) is some(turn) { return [still, turn] }
-  }
-
-  [try turn_between(from, to)]
+// How far a piece that stays still may be off, which is 0.1% of the diagonal of its icon's box.
+// That allows for two decimals on a 24-unit square. With more, a round piece that should turn with
+// the rest would often pass for the same.
+fn max_drift(from: Icon, to: Icon) -> F64 {
+  0.001 * max(Bounds.of(corners(from.pieces)).diagonal(), Bounds.of(corners(to.pieces)).diagonal())
 }
 
-// The pieces that are the same, and in the same place, in two icons, and what's left of each icon.
-data Parts { still: List<MovingPiece>, from: List<Piece>, to: List<Piece> }
+fn set_aside(from: Icon, to: Icon) -> Parts {
+  var still = Tween { pieces: [] }
+  if from.pieces.is_empty() or to.pieces.is_empty() { return Parts { still, from, to } }
 
-// How far a piece that stays still may be off, as a share of the diagonal of its icon's box. That
-// allows for two decimals on a 24-unit square. With more, a round piece that should turn with the
-// rest would often pass for the same.
-const max_drift = 0.001
-
-fn set_aside(from: [Piece], to: [Piece]) -> Parts {
-  drift = max_drift * max(Bounds.of(corners(from)).diagonal(), Bounds.of(corners(to)).diagonal())
-  var unmatched = from.map(piece => (piece, Place.of(piece)))
-  var still = List<MovingPiece>(), moved = List<Piece>()
-  for piece in to {
-    if take_same(edit unmatched, piece, drift) is some(ends) {
-      still.append(ends.pieces)
+  drift = max_drift(from, to)
+  var unmatched = from.pieces.map(piece => (piece, Place.of(distinct(piece))))
+  var moved = List<Piece>()
+  for piece in to.pieces {
+    if take_same(edit unmatched, distinct(piece), drift) is some(ends) {
+      still.pieces.append(ends.pieces)
     } else {
       moved.push(piece)
     }
   }
 
-  Parts { still, from: unmatched.map(((piece, _)) => piece), to: moved }
+  Parts {
+    still,
+    from: Icon { pieces: unmatched.map(((piece, _)) => piece) },
+    to: Icon { pieces: moved },
+  }
 }
 
 // Removes the first of `others` that's the same as a piece, and returns the tracks between them.
@@ -128,7 +162,7 @@ fn take_same(edit others: List<(Piece, Place)>, piece: Piece, drift: F64) -> Twe
 
     // A piece may have no size at all.
     frame = Frame { center: own.center, radius: max(own.size, F64.smallest_normal()) }
-    var overlay = Overlay.new([other], frame, [copy piece], frame)
+    var overlay = Overlay.new([distinct(other)], frame, [copy piece], frame)
     ends = overlay.lay(Point { x: 1.0, y: 0.0 }, slack / frame.radius) else continue
     _ = others.remove(i)
     return ends

@@ -4,7 +4,7 @@
 // tolerance usually makes up for that. When it doesn't, the route opens by flattening the visible
 // shape's finest detail, which takes no new points and frees some for the rest of the way.
 import ./blend { blend }
-import ./bodies { Bodies, find_bodies }
+import ./bodies { Bodies, find_bodies, find_stills }
 import ./canonical { canonical }
 import ./geometry { Bounds }
 import ./shapes { Icon }
@@ -12,14 +12,20 @@ import ./simplify { flatten, simplify }
 import ./turn { Turn }
 import ./tween { Tween, shrink_piece }
 
-// The turns take the whole way. The other pieces follow the opening, and then `main`.
-pub data Route { turns: List<Turn> = [], opening: Opening? = none, main: Tween }
+// The still pieces and the turns take the whole way. The others follow the opening, and then
+// `main`.
+pub data Route {
+  still: Tween = Tween { pieces: [] },
+  turns: List<Turn> = [],
+  opening: Opening? = none,
+  main: Tween,
+}
 
 // `share` is the part of the route that the opening takes, which is more than 0 and less than 1.
 pub data Opening { tween: Tween, share: F64 }
 
 pub spec fn Route.fits(self, limit: Int) -> Bool {
-  room = limit - @turns.sum(turn => turn.ends.points())
+  room = limit - @still.points() - @turns.sum(turn => turn.ends.points())
   @main.points() <= room and if @opening is some(opening) { opening.tween.points() <= room }
 }
 
@@ -31,15 +37,18 @@ pub fn Route.at(self, fraction: F64) -> Icon {
 
   claim identical(
     result.pieces,
-    @others_at(fraction).pieces + @turns.flat_map(turn => turn.at(fraction).pieces),
+    @others_at(fraction).pieces
+      + @still.at(fraction).pieces
+      + @turns.flat_map(turn => turn.at(fraction).pieces),
   )
 
   var icon = @others_at(fraction)
+  icon.pieces.append(@still.at(fraction).pieces)
   for turn in @turns { icon.pieces.append(turn.at(fraction).pieces) }
   icon
 }
 
-// Returns the pieces that don't turn.
+// Returns the pieces that neither turn nor stay still.
 fn Route.others_at(self, fraction: F64) -> Icon {
   // Each part is played from its start to its end at one pace, within its own share of the way.
   claim identical(result, match @opening {
@@ -79,19 +88,22 @@ pub fn plan(visible: Icon, target: Icon, tolerance: F64, max_points: Int, may_tu
   // Neither part has to be played in an instant.
   claim if result.opening is some(opening) { 1.0 / 1024.0 <= opening.share <= 0.5 }
 
-  start = canonical(visible)
-  Bodies { turns, from, to, blend: direct } = if may_turn {
-    find_bodies(start, canonical(target), tolerance)
+  (start, end) = (canonical(visible), canonical(target))
+  Bodies { still, turns, from, to, blend: direct } = if may_turn {
+    find_bodies(start, end, tolerance)
   } else {
-    Bodies { turns: [], from: start, to: target, blend: blend(simplify(start, tolerance), target) }
+    find_stills(start, end, tolerance)
   }
 
-  // What turns keeps all of its points, so the other pieces have to make do with the rest.
-  room = max_points - turns.sum(turn => turn.ends.point_count())
-  if direct.point_count() <= room { return Route { turns, main: direct } }
-  if from.point_count() > room or to.point_count() > room { panic("a turn adds no points") }
+  // What turns or stays still keeps all of its points, so the others have to make do with the rest.
+  room = max_points - still.point_count() - turns.sum(turn => turn.ends.point_count())
+  if direct.point_count() <= room { return Route { still, turns, main: direct } }
+  if from.point_count() > room or to.point_count() > room {
+    panic("turning or staying still adds no points")
+  }
+
   (opening, main) = detour(from, to, room)
-  Route { turns, opening, main }
+  Route { still, turns, opening, main }
 }
 
 // Returns the two parts of a route between icons that are too detailed to blend directly.
