@@ -108,3 +108,8 @@ pub fn shows(frame: Icon, icon: Icon, tolerance: F64 = 0.06) -> Bool {
       and all_points(wanted).all(corner => points.any(p => (p - corner).length() <= tolerance))
   }))
 }
+
+// Returns the distances between a ring's corners, from the shortest to the longest.
+pub fn spans(points: Ring) -> List<F64> {
+  points.flat_map(a => points.map(b => (a - b).length())).sorted()
+}

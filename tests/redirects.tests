@@ -1,7 +1,9 @@
 // What's turning goes on turning, and keeps its shape, when it's redirected.
-import morph { Icon, Options, Point, ring }
-import ../engine/samples { solid, turned }
-import ../engine/screen { all_points, shows }
+import morph { Icon, Options, Piece, Point, ring }
+import random
+import ../demo/icons { grid, radio_off, stop }
+import ../engine/samples { box, relisted, round, solid, turned }
+import ../engine/screen { all_points, shows, spans }
 import ./buttons { clicked }
 
 // The hands are turned clockwise from 12:00 by so many degrees.
@@ -28,4 +30,67 @@ test "they turn back whenever it's taken back" {
   button = clicked(clock(60.0, 0.0), clicks, Options { easing: :linear })
   share = F64(ms) / 300.0 / 2.0
   expect shows(button.at(ms * 1ms + 150ms), clock(60.0 + 30.0 * share, 180.0 * share))
+}
+
+// Some of these differ only in size, in a hole or by being mirror images, and two are the same.
+fn hands() -> List<Piece> {
+  flag = ring([(11.5, 13.0), (11.5, 3.0), (15.0, 5.0), (12.5, 6.0), (12.5, 13.0)])
+  bar = box(11.0, 4.0, 13.0, 13.0)
+  clock(0.0, 0.0).pieces + turned(clock(0.0, 0.0), 0.0, 0.8).pieces + [
+    Piece { outline: flag },
+    Piece { outline: flag.map(point => Point { ..point, x: 24.0 - point.x }) },
+    Piece { outline: bar },
+    Piece { outline: bar },
+    Piece { outline: bar, holes: [box(11.5, 5.0, 12.5, 6.0)] },
+    Piece { outline: bar, holes: [box(11.5, 8.0, 12.5, 9.0)] },
+  ]
+}
+
+fn turned_piece(piece: Piece, degrees: F64) -> Piece {
+  turned(Icon { pieces: [piece] }, degrees).pieces[0]
+}
+
+fn has_shape_of(piece: Piece, other: Piece) -> Bool {
+  (a, b) = (spans(piece.rings().flat_map(r => r)), spans(other.rings().flat_map(r => r)))
+  a.size == b.size and List.filled_by(a.size, i => (a[i] - b[i]).abs()).all(gap => gap <= 0.02)
+}
+
+test "hands that lie over each other keep their shapes, however they're redirected" (seed: u64) {
+  var rng = random.new(seed), chosen = hands()
+  rng.shuffle(edit chosen)
+  chosen.truncate(2 + rng.below(3))
+
+  // They set out well apart, since a change from rest pairs them by place.
+  [first, second] = [0.0, 10.0].map(step => Icon {
+    pieces: List.filled_by(
+      chosen.size,
+      i => turned_piece(chosen[i], (90.0 + step) * F64(i) + step),
+    ),
+  }) else panic("there are two steps")
+
+  var button = clicked(first, [(0ms, second)], Options { tolerance: rng.float().powi(3) }), now = 0s
+  extras = [solid([]), solid([]), radio_off(), solid([round(12.0, 8.0, 4.0, 7)])]
+  for _ in 0..12 {
+    now += rng.below([2, 300, 300][rng.below(3)]) * 1ms
+    var target = chosen.map(hand => turned_piece(hand, 360.0 * rng.float()))
+
+    // A hand is sometimes sent to just where it is, and still has to go on from there.
+    if rng.below(3) == 0 {
+      target[0] = button.at(now).pieces.first_where(piece => has_shape_of(piece, chosen[0]))
+        else panic("it has kept its shape so far")
+    }
+
+    button.go_to(relisted(Icon { pieces: target + extras[rng.below(4)].pieces }, edit rng), now)
+    frame = button.at(now + 150ms)
+    for hand in chosen {
+      expect frame.pieces.count(piece => has_shape_of(piece, hand))
+        == chosen.count(piece => has_shape_of(piece, hand))
+    }
+  }
+}
+
+test "turning squares still merge, if there aren't enough copies for all of them" {
+  button = clicked(grid(), [(0ms, turned(grid(), 20.0)), (150ms, stop())])
+  plain = clicked(button.at(150ms), [(150ms, stop())], Options { turning: false })
+  expect shows(button.at(300ms), plain.at(300ms))
 }

@@ -1,11 +1,11 @@
 // What turns, and how, in the frames that a caller gets.
-import morph { Easing, Icon, Morph, Options, Piece, Point, Ring, ring }
+import morph { Easing, Icon, Morph, Options, Piece, Point, ring }
 import random
 import ../demo/icons { check, grid, left, pause, play, right, stop, up }
 import ../engine/blend { blend }
 import ../engine/canonical { canonical, canonical_piece }
 import ../engine/samples { box, donut, doodle, relisted, round, solid, turned, with_each_point }
-import ../engine/screen { all_points }
+import ../engine/screen { all_points, spans }
 import ../engine/simplify { simplify }
 
 const linear = Options { easing: :linear }
@@ -56,11 +56,6 @@ test "an arrow that's redirected to something else changes from what's visible" 
   visible = button.at(100ms)
   button.go_to(pause(), 100ms)
   expect button.at(250ms) == blend(visible, pause()).at(0.5)
-}
-
-// Returns the distances between a ring's corners, from the shortest to the longest.
-fn spans(points: Ring) -> List<F64> {
-  points.flat_map(a => points.map(b => (a - b).length())).sorted()
 }
 
 fn is_near(a: [F64], b: [F64], tolerance: F64) -> Bool {
