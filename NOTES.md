@@ -13,8 +13,9 @@ None.
 5. Outlines don't twist: they keep their corners, and unless they turn, their points travel as
    little as they can.
 6. An icon that's refused changes nothing.
-7. What turns keeps its shape in every frame, however often I redirect it among its turned copies.
-   Only its angle, size and place change, apart from the small differences between the copies.
+7. What turns keeps its shape in every frame, however often I redirect it among its turned copies,
+   even where pieces lie over each other. Only its angle, size and place change, apart from the
+   small differences between the copies.
 8. With quick returns off, every change takes my duration.
 9. With them on, only a change that's taken back is ever shortened, and none takes longer than my
    duration. Only the time changes: the way back goes through the same shapes.
@@ -35,6 +36,10 @@ None.
 - A turn's angle and scale are those of the least-squares fit of the corners. An angle that moves no
   corner by more than 0.5% of the box's diagonal, or by more than the fit is off, counts as none.
 - In a turned copy, points in a row that differ only after the twelfth digit count as one.
+- A piece is in mid-turn from the first instant of a change that turns it by some angle. It still is
+  if it's redirected to a copy that needs no angle, until the icon comes to rest.
+- Pieces in mid-turn take the copies that are nearest in shape and size, and among those the ones
+  with the least travel. A copy that another piece is already in the place of isn't free.
 - A piece is paired one to one if it neither splits nor merges. That includes one that would have
   split, but can't be cut.
 - If the point limit makes the other pieces shed detail or shrink away, a piece that turns alone

@@ -95,7 +95,10 @@ The first of these that applies decides what turns. A piece always turns with it
 1. Pieces that are the same, and in the same place, in both icons stay still, and the rest turns as
    one body if it's a turned copy.
 2. The whole icon turns as one body, if it's a turned copy.
-3. Each piece that's paired, one to one, with a turned copy of itself turns alone.
+3. Pieces that are the same, and in the same place, stay still. Each other piece that's in mid-turn
+   goes on alone to a turned copy of itself, wherever that is, unless there are too few for all the
+   pieces like it. The rest are paired by size and position, and each that's paired, one to one,
+   with a turned copy of itself turns alone.
 
 It turns about the point that the rotation, scaling and shift leave in place, by the smallest angle
 that fits. A larger angle is only taken if it fits twice as closely, so a symmetric shape that's
@@ -146,8 +149,8 @@ The proofs leave two gaps.
   the order of pieces and holes.
 - Pieces that are in both icons stay still, whatever else changes, at any tolerance and point limit.
 - Which shapes are turned copies, what turns, and its angle, direction and pivot. It keeps its shape
-  and its points through any clicks among its copies. A symmetric shape never turns past its nearest
-  fit, however it's nudged.
+  and its points through any clicks among its copies, even where pieces lie over each other. A
+  symmetric shape never turns past its nearest fit, however it's nudged.
 - With `turning` off, or with no turned copy, nothing turns and no frame is affected.
 - Corners are kept, and the alignment and the one-to-one pairing by boxes and areas are the best of
   all those that a brute-force search finds, by measurements of its own.
@@ -181,9 +184,8 @@ then don't go back the way they came, as when a letter C has begun to split into
 A quick return plays all of its way back in the shorter time, so such a detour can look like a
 flicker. So can shrinking away and growing again, if `max_points` leaves no room for anything else.
 
-Pieces that turn alone are paired by size and position, afresh at each click. So two that lie over
-each other, like a clock's hands, may change into each other instead of turning. That can happen in
-mid-turn: a piece that's turning alone ought to go on turning when it's redirected, but may not yet.
+Pieces that aren't turning yet are paired by size and position. So from rest, two that lie over each
+other, like a clock's hands, may change into each other instead of turning.
 
 Pieces that share a box are told apart by a coarse sample of their shapes, so two that differ only
 in fine detail may still trade places. Pairing is accurate to about nine digits, so keep an icon's

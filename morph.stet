@@ -59,8 +59,9 @@ type Change {
   start: Duration,
   duration: Duration,
 
-  // What was visible at the time `start`.
+  // What was visible at the time `start`, and those of its pieces that were in mid-turn.
   origin: Icon,
+  turning: List<Piece>,
   route: Route,
 
   // The target before this change, and how much longer the icon needed to reach it.
@@ -118,12 +119,13 @@ pub fn Morph.go_to(edit self, icon: Icon, now: Duration) fails Problem {
   if not is_same_icon(icon, @target) {
     // Only interruptions pile up points, so an icon that's at rest keeps all of its corners.
     tolerance = if @is_moving(now) { @options.tolerance } else { 0.0 }
-    origin = @at(now)
-    route = plan(origin, icon, tolerance, @options.max_points, @options.turning)
+    (origin, turning) = (@at(now), @turning_at(now))
+    route = plan(origin, icon, tolerance, @options.max_points, @options.turning, turning)
     @change = Change {
       start: now,
       duration: @time_to(icon, now),
       origin,
+      turning,
       route,
       previous: @target,
       unfinished: @time_needed(now),
@@ -131,6 +133,15 @@ pub fn Morph.go_to(edit self, icon: Icon, now: Duration) fails Problem {
   }
 
   @target = icon
+}
+
+// Returns the visible pieces that are in mid-turn.
+fn Morph.turning_at(self, now: Duration) -> List<Piece> {
+  change = @change else return []
+  if not @is_moving(now) { return [] }
+  if now <= change.start { return change.route.turning_at(0.0, change.turning) }
+  elapsed = (now - change.start).float_seconds() / change.duration.float_seconds()
+  change.route.turning_at(@options.easing.apply(elapsed), change.turning)
 }
 
 spec fn Morph.is_taken_back(self, icon: Icon, now: Duration) -> Bool {

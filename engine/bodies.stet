@@ -5,6 +5,7 @@ import ./fit { rounding, turn_between }
 import ./geometry { Bounds }
 import ./overlay { Frame, Overlay, corners, mean }
 import ./pairing { closest_match, footprints }
+import ./resume { resume }
 import ./shapes { Icon, Piece, Point, Ring }
 import ./simplify { simplify, simplify_piece }
 import ./turn { Turn }
@@ -20,18 +21,25 @@ pub data Bodies {
   blend: Tween = Tween { pieces: [] },
 }
 
-// Both icons have to be canonical.
-pub fn find_bodies(from: Icon, to: Icon, tolerance: F64) -> Bodies {
-  parts = set_aside(from, to)
+// Both icons have to be canonical. `turning` has the pieces of `from` that are in mid-turn, each in
+// its `plain_form`.
+pub fn find_bodies(from: Icon, to: Icon, tolerance: F64, turning: [Piece]) -> Bodies {
+  var parts = set_aside(from, to)
   if turn_of(parts.from.pieces, parts.to.pieces) is some(turn) {
     return Bodies { still: parts.still, turns: [turn] }
   }
 
   if as_a_whole(from, to, parts) is some(turn) { return Bodies { turns: [turn] } }
-  Bodies { ..piece_by_piece(parts.from.pieces, parts.to.pieces, tolerance), still: parts.still }
+
+  // A single piece has already been tried as one body.
+  if parts.from.pieces.size == 1 and parts.to.pieces.size == 1 { return blended(parts, tolerance) }
+
+  turns = take_resumed(edit parts, turning)
+  others = piece_by_piece(parts.from.pieces, parts.to.pieces, tolerance)
+  Bodies { ..others, still: parts.still, turns: turns + others.turns }
 }
 
-// The same, with turning off.
+// Does that job with turning off.
 pub fn find_stills(from: Icon, to: Icon, tolerance: F64) -> Bodies {
   claim result.turns.is_empty()
 
@@ -47,6 +55,12 @@ pub fn find_stills(from: Icon, to: Icon, tolerance: F64) -> Bodies {
     if unmoved < parts.still.pieces.size { parts = Parts { still: Tween { pieces: [] }, from, to } }
   }
 
+  blended(parts, tolerance)
+}
+
+fn blended(parts: Parts, tolerance: F64) -> Bodies {
+  claim result.turns.is_empty()
+
   others = blend(simplify(parts.from, tolerance), parts.to)
   Bodies { still: parts.still, from: parts.from, to: parts.to, blend: others }
 }
@@ -57,6 +71,20 @@ fn as_a_whole(from: Icon, to: Icon, parts: Parts) -> Turn? {
   if parts.still.pieces.is_empty() or parts.from.pieces.is_empty() { return none }
   turn_of(from.pieces, to.pieces)
 }
+
+// Takes out the pieces that go on turning, along with their copies, and returns their turns.
+fn take_resumed(edit parts: Parts, turning: [Piece]) -> List<Turn> {
+  if turning.is_empty() { return [] }
+  (from, to) = (parts.from.pieces, parts.to.pieces)
+  rows = List.filled_by(from.size, i => Size(i)).filter(i => turning.has(plain_form(from[i])))
+  pairs = resume(rows.map(i => distinct(from[i])), to.map(distinct))
+  parts.from = without(from, Set.of(pairs.map(pair => rows[pair.from])))
+  parts.to = without(to, Set.of(pairs.map(pair => pair.to)))
+  pairs.map(pair => pair.turn)
+}
+
+// Returns a form of a piece that's the same in a frame as it is at the start of the next turn.
+pub fn plain_form(piece: Piece) -> Piece { canonical_piece(distinct(canonical_piece(piece))) }
 
 // Turns each piece that's paired, one to one, with a turned copy of itself.
 fn piece_by_piece(from: [Piece], to: [Piece], tolerance: F64) -> Bodies {
@@ -76,8 +104,6 @@ fn piece_by_piece(from: [Piece], to: [Piece], tolerance: F64) -> Bodies {
   simplified = simplified.sorted_by(((_, piece)) => piece_key(piece))
   var turns = List<Turn>(), from_taken = Set<Size>(), to_taken = Set<Size>()
   others = blend_except(simplified.map(((_, piece)) => piece), to, (at, j) => {
-    // A single piece has already been tried as one body.
-    if from.size == 1 and to.size == 1 { return false }
     i = simplified[at].0
     turns.push(turn_of(from[i..=i], to[j..=j]) else return false)
     from_taken.add(i)

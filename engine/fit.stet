@@ -16,7 +16,7 @@ pub const rounding = 0.005
 // Returns how far a corner of a copy may be off, given the diagonals of the two boxes. The center
 // and the outermost corner were rounded too, which can put another corner just over four times as
 // far off. A box changes as it turns, and using both makes each shape a copy of the other.
-fn slack(a: F64, b: F64) -> F64 { min(0.021 * max(a, b), 0.03 * min(a, b)) }
+pub fn slack(a: F64, b: F64) -> F64 { min(0.021 * max(a, b), 0.03 * min(a, b)) }
 
 // How far a guess can be from the angle of its fit, in radians. It's the slack at the outermost
 // corner.
@@ -124,7 +124,9 @@ fn scale_range(before: Shape, after: Shape, allowed: F64) -> (F64, F64) {
 fn Shape.sorted_radii(self) -> List<F64> { @corners.map(corner => corner.length()).sorted() }
 
 // Returns what `rotate` needs to take `from` to `to`, times the square of the length of `from`.
-fn spin_between(from: Point, to: Point) -> Point { Point { x: from.dot(to), y: from.cross(to) } }
+pub fn spin_between(from: Point, to: Point) -> Point {
+  Point { x: from.dot(to), y: from.cross(to) }
+}
 
 // Returns the first guess that fits, with an angle up to `limit`, or a later one that it gives way
 // to.

@@ -168,10 +168,10 @@ fn Overlay.tracks(self, landing: Landing) -> List<Track> {
 data Landing { from: Size, to: Size, shift: Shift, miss: F64 }
 
 // Corner i of one ring lands on corner `start + step * i` of the other.
-data Shift { start: Int, step: Int }
+pub data Shift { start: Int, step: Int }
 
 // This is in the innermost loop, where a remainder would be slow.
-fn Shift.apply(self, corner: Int, size: Int) -> Int {
+pub fn Shift.apply(self, corner: Int, size: Int) -> Int {
   at = @start + @step * corner
   if at < 0 { at + size } else if at >= size { at - size } else { at }
 }

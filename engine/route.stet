@@ -4,10 +4,10 @@
 // tolerance usually makes up for that. When it doesn't, the route opens by flattening the visible
 // shape's finest detail, which takes no new points and frees some for the rest of the way.
 import ./blend { blend }
-import ./bodies { Bodies, find_bodies, find_stills }
+import ./bodies { Bodies, find_bodies, find_stills, plain_form }
 import ./canonical { canonical }
 import ./geometry { Bounds }
-import ./shapes { Icon }
+import ./shapes { Icon, Piece }
 import ./simplify { flatten, simplify }
 import ./turn { Turn }
 import ./tween { Tween, shrink_piece }
@@ -48,6 +48,28 @@ pub fn Route.at(self, fraction: F64) -> Icon {
   icon
 }
 
+// Returns the pieces that are in mid-turn at a fraction of the way. `earlier` has those that
+// already were at the start, which still count if they need no angle on this route.
+pub fn Route.turning_at(self, fraction: F64, earlier: [Piece]) -> List<Piece> {
+  var found = if fraction == 0.0 { copy earlier } else { List<Piece>() }
+  for turn in @turns + [Turn { ends: @still }] {
+    if turn.angle == 0.0 and earlier.is_empty() { continue }
+    starts = turn.ends.at(0.0).pieces
+    for i, piece in turn.at(fraction).pieces {
+      if turn.angle == 0.0 and not earlier.has(plain_form(starts[i])) { continue }
+
+      // The first frame is what was visible, without the rounding that a pose adds.
+      if fraction == 0.0 {
+        found.push_unique(plain_form(starts[i]))
+      } else {
+        found.push(plain_form(piece))
+      }
+    }
+  }
+
+  found
+}
+
 // Returns the pieces that neither turn nor stay still.
 fn Route.others_at(self, fraction: F64) -> Icon {
   // Each part is played from its start to its end at one pace, within its own share of the way.
@@ -80,7 +102,15 @@ pub proof fn progress_is_steady(start: F64, end: F64, a: F64, b: F64) {
 // The detail that's flattened starts at 2^-10 of the shape's size, and doubles until there's room.
 const finest_level = 10
 
-pub fn plan(visible: Icon, target: Icon, tolerance: F64, max_points: Int, may_turn: Bool) -> Route {
+// `turning` has the visible pieces that are in mid-turn, as `Route.turning_at` returns them.
+pub fn plan(
+  visible: Icon,
+  target: Icon,
+  tolerance: F64,
+  max_points: Int,
+  may_turn: Bool,
+  turning: [Piece] = [],
+) -> Route {
   proved require visible.points() <= max_points and target.points() <= max_points
   claim result.fits(max_points)
   claim may_turn or result.turns.is_empty()
@@ -90,7 +120,7 @@ pub fn plan(visible: Icon, target: Icon, tolerance: F64, max_points: Int, may_tu
 
   (start, end) = (canonical(visible), canonical(target))
   Bodies { still, turns, from, to, blend: direct } = if may_turn {
-    find_bodies(start, end, tolerance)
+    find_bodies(start, end, tolerance, turning)
   } else {
     find_stills(start, end, tolerance)
   }

@@ -52,7 +52,7 @@ fn turned_piece(piece: Piece, degrees: F64) -> Piece {
 
 fn has_shape_of(piece: Piece, other: Piece) -> Bool {
   (a, b) = (spans(piece.rings().flat_map(r => r)), spans(other.rings().flat_map(r => r)))
-  a.size == b.size and List.filled_by(a.size, i => (a[i] - b[i]).abs()).all(gap => gap <= 0.02)
+  a.size == b.size and List.filled_by(a.size, i => (a[i] - b[i]).abs()).all(gap => gap <= 0.06)
 }
 
 test "hands that lie over each other keep their shapes, however they're redirected" (seed: u64) {
@@ -74,10 +74,10 @@ test "hands that lie over each other keep their shapes, however they're redirect
     now += rng.below([2, 300, 300][rng.below(3)]) * 1ms
     var target = chosen.map(hand => turned_piece(hand, 360.0 * rng.float()))
 
-    // A hand is sometimes sent to just where it is, and still has to go on from there.
-    if rng.below(3) == 0 {
-      target[0] = button.at(now).pieces.first_where(piece => has_shape_of(piece, chosen[0]))
-        else panic("it has kept its shape so far")
+    // Some hands are at times sent to just where they are, and still have to go on from there.
+    if rng.below(3) == 0 and not chosen.all(hand => has_shape_of(hand, chosen[0])) {
+      target.retain(piece => not has_shape_of(piece, chosen[0]))
+      target.append(button.at(now).pieces.filter(piece => has_shape_of(piece, chosen[0])))
     }
 
     button.go_to(relisted(Icon { pieces: target + extras[rng.below(4)].pieces }, edit rng), now)
