@@ -1,5 +1,7 @@
 import random
-import ./samples { box, round, scribble, tilted_polygon }
+import ./blend { blend }
+import ./canonical { canonical }
+import ./samples { box, round, scribble, solid, tilted_polygon }
 import ./screen { crosses }
 import ./shapes { ring }
 
@@ -32,6 +34,18 @@ fn model_walk(a: Ring, b: Ring, i: Int, j: Int, end: (Int, Int)) -> F64 {
   min(both, min(only_a, only_b))
 }
 
+fn model_least(from: Ring, to: Ring) -> F64 {
+  (a, b) = (model_normalized(from), model_normalized(to))
+  var least = F64.infinity()
+  for i in 0..a.size {
+    for j in 0..b.size {
+      least = min(least, model_walk(a, b, i, j, (i + a.size, j + b.size)))
+    }
+  }
+
+  least
+}
+
 fn travel(tracks: [Track]) -> F64 {
   from = model_normalized(tracks.map(track => track.from))
   to = model_normalized(tracks.map(track => track.to))
@@ -42,15 +56,21 @@ test "no alignment has less travel" (seed: u64) {
   var rng = random.new(seed)
   from = copy scribble(edit rng).first_items(1 + rng.below(5))
   to = copy scribble(edit rng).first_items(1 + rng.below(5))
-  (a, b) = (model_normalized(from), model_normalized(to))
-  var least = F64.infinity()
-  for i in 0..a.size {
-    for j in 0..b.size {
-      least = min(least, model_walk(a, b, i, j, (i + a.size, j + b.size)))
-    }
-  }
+  expect travel(align(from, to)).is_near(model_least(from, to), 1e-9)
+}
 
-  expect travel(align(from, to)).is_near(least, 1e-9)
+test "an outline that crosses itself runs whichever way has less travel, and no other does" (
+  seed: u64,
+) {
+  var rng = random.new(seed)
+  icons = List.filled_by(2, _ => canonical(solid([
+    List.filled_by(3 + rng.below(3), _ => Point { x: rng.float(), y: rng.float() } * 24.0),
+  ])))
+
+  (from, to) = (icons[0].pieces[0].outline, icons[1].pieces[0].outline)
+  var least = model_least(from, to)
+  if crosses(from, from) or crosses(to, to) { least = min(least, model_least(from.reversed(), to)) }
+  expect travel(blend(icons[0], icons[1]).pieces[0].outline).is_near(least, 1e-9)
 }
 
 test "halving the search loses nothing on larger rings" (seed: u64) {

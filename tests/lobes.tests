@@ -1,8 +1,9 @@
 // An outline that crosses itself travels as little as it can, whichever lobe is larger.
 import math { tau }
-import morph { Icon, Options, Point, ring }
-import ../engine/samples { solid }
-import ../engine/screen { shows }
+import morph { Icon, Options, Piece, Point, Ring, ring }
+import random
+import ../engine/samples { box, relisted, solid, turned }
+import ../engine/screen { shows, stray }
 import ./buttons { clicked }
 
 fn hourglass(flare: F64) -> Icon {
@@ -34,4 +35,44 @@ fn eight(height: F64, lean: F64) -> Icon {
 test "a figure of eight stays open as its larger lobe becomes the smaller" {
   button = clicked(eight(5.0, 0.2), [(0ms, eight(6.0, -0.3))])
   expect shows(button.at(150ms), eight(5.5, -0.05), 0.15)
+}
+
+// Returns a row of lobes, which lie above and below y = 12 by their heights and run alternate ways.
+// Between two, the outline crosses itself in mid-edge, at a corner or along a neck of no width.
+fn chain(heights: [F64], waist: [F64]) -> Ring {
+  var out = ring([(0.0, 0.0)])
+  for i, height in heights {
+    (left, y) = (6.0 * F64(i), if i % 2 == 0 { height } else { -height })
+    if i > 0 { out.append(waist.map(x => Point { x: left + x, y: 0.0 })) }
+    out.append(ring([(left + 2.0, y), (left + 4.0, y)]))
+  }
+
+  back = out[1..].reversed().map(point => Point { ..point, y: -point.y })
+  (out + ring([(6.0 * F64(heights.size), 0.0)]) + back).map(
+    point => point + Point { x: 0.0, y: 12.0 }
+  )
+}
+
+test "lobes stay open when the balance between them tips" (seed: u64, turning: Bool) {
+  var rng = random.new(seed)
+
+  // With these heights, the lobes that run one way have about the area of those that run the other.
+  balanced: List<List<F64>> = [[1.0, 1.0], [0.5, 1.0, 0.5], [1.0, 1.0, 1.0, 1.0]]
+  waists: List<List<F64>> = [[], [0.0], [-0.5, 0.5]]
+  (shares, waist) = (balanced[rng.below(3)], waists[rng.below(3)])
+  (height, tip) = (0.05 + 8.0 * rng.float().powi(2), 0.1 * rng.float())
+  (degrees, is_hole) = (F64(rng.below(2)) * 360.0 * rng.float(), rng.below(2) == 0)
+  icons = [-tip, 0.0, tip].map(lean => {
+    heights = List.filled_by(shares.size, i => {
+      height * shares[i] * if i % 2 == 0 { 1.0 + lean } else { 1.0 - lean }
+    })
+
+    lobes = chain(heights, waist)
+    holed = Piece { outline: box(-1.0, 0.0, 25.0, 24.0), holes: [lobes] }
+    turned(Icon { pieces: [if is_hole { holed } else { Piece { outline: lobes } }] }, degrees)
+  })
+
+  clicks = [(0ms, relisted(icons[2], edit rng))]
+  halfway = clicked(relisted(icons[0], edit rng), clicks, Options { turning }).at(150ms)
+  expect stray(icons[1], halfway) <= tip * height + 1e-9
 }
