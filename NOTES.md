@@ -58,7 +58,8 @@ None.
   two sides if one covers 90% or more of the other's extent across the cut.
 - A hole with no partner closes toward a filled part of its piece.
 - An icon may have no pieces, which makes another appear or disappear.
-- Rings that cross themselves, have no area or repeat their first point are accepted.
+- Rings that cross themselves, have no area or repeat their first point are accepted. One that only
+  touches itself, like a keyhole, doesn't count as crossing.
 - A change that interrupts another takes the full duration, unless it's a quick return. Either way,
   its easing starts again.
 - A quick return is a change too, and can be taken back in its turn.
@@ -73,6 +74,7 @@ None.
 - An interruption may drop a piece or a hole that's smaller than the tolerance in every direction,
   unless it turns or stays still. A change from rest drops nothing that can be seen.
 - After a change's first instant, and until it ends, outlines run one way and holes the other,
-  whichever way they were supplied. A ring that turns may run either way if it has no area, or is
-  thinner than the 2.1% that a copy may be off by.
+  whichever way they were supplied. A ring that crosses itself, in the visible shape or in the new
+  icon, runs whichever way has less travel. A ring that turns may also run either way if it has no
+  area, or is thinner than a copy may be off by.
 - A negative duration, or a tolerance that's negative or NaN, is the caller's mistake and panics.

@@ -154,6 +154,8 @@ The proofs leave two gaps.
 - With `turning` off, or with no turned copy, nothing turns and no frame is affected.
 - Corners are kept, and the alignment and the one-to-one pairing by boxes and areas are the best of
   all those that a brute-force search finds, by measurements of its own.
+- An outline that crosses itself, like an hourglass, goes whichever way round has less travel, so
+  its lobes stay open in a small change, whichever is larger.
 - Pieces or holes that share a box, like the bars of an ×, each go the short way in a small change.
 - No outline crosses itself between any two of the demo's icons from rest, when a convex piece
   splits or merges, after one interruption among the demo's convex icons, or after a dozen clicks
@@ -193,7 +195,8 @@ pieces together. One that's 100,000 times farther away than the others are from 
 them pair wrongly.
 
 A frame takes microseconds. `go_to` does the planning, which takes about 2 ms for outlines of 100
-points, up to 0.1 s for 1,000, and about 10 s for 10,000.
+points, up to 0.1 s for 1,000, and about 10 s for 10,000. An outline that crosses itself can take
+twice as long.
 
 Looking for turned copies adds from nothing to about 80% to that, and a turn is usually quicker to
 plan than a blend. slow/planning.stet measures it. It can more than double the time for icons with

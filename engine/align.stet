@@ -8,14 +8,61 @@
 //
 // The walk with the least travel is a shortest path through a grid that has a row for each edge of
 // one ring and a column for each edge of the other.
+import ./crossing { crosses_itself }
 import ./geometry { Bounds, squared_gap, fraction_along, on_edge }
 import ./shapes { Point, Ring }
 import ./tween { Track }
 
+// Pairs up two canonical outlines, or two holes. A ring that crosses itself has lobes that run both
+// ways, so its canonical direction means nothing, and it goes whichever way has less travel.
+pub fn align_either_way(from: Ring, to: Ring) -> List<Track> {
+  tracks = align(from, to)
+
+  // A tie or a rounding error never reverses a ring.
+  limit = travel_of(tracks) - 1e-10
+  if crosses_itself(from) { return align_within(from.reversed(), to, limit) else tracks }
+  if crosses_itself(to) { return align_within(from, to.reversed(), limit) else tracks }
+  tracks
+}
+
+// Returns none unless the travel is less than `limit`.
+fn align_within(from: Ring, to: Ring, limit: F64) -> List<Track>? {
+  if not may_travel_less(from, to, limit) { return none }
+  tracks = align(from, to)
+  if travel_of(tracks) < limit { tracks } else { none }
+}
+
+fn travel_of(tracks: [Track]) -> F64 {
+  before = Bounds.of(tracks.map(track => track.from))
+  after = Bounds.of(tracks.map(track => track.to))
+  tracks.sum(track => (before.normalize(track.from) - after.normalize(track.to)).length_squared())
+}
+
+// Returns false only if no walk has less travel than `limit`. This takes one pass, since it counts
+// only the larger ring's corners, and lets a walk start and end at any column.
+fn may_travel_less(from: Ring, to: Ring, limit: F64) -> Bool {
+  (larger, smaller) = if from.size >= to.size { (from, to) } else { (to, from) }
+  columns = normalized_laps(smaller, 2)
+
+  // This holds the least travel so far that ends in each column, or in one before it.
+  var least = List.filled(columns.size - 1, 0.0)
+  for corner in normalized_laps(larger, 1)[..larger.size] {
+    var best = F64.infinity()
+    for column, edit travel in least {
+      best = min(best, travel + squared_gap(corner, columns[column], columns[column + 1]))
+      travel = best
+    }
+
+    if best >= limit { return false }
+  }
+
+  true
+}
+
 // Pairs up two rings that run in the same direction. Travel is measured with the rings laid over
 // each other at the same size, since moving or growing a whole ring can't twist it. It's the sum of
 // the squared distances, because a plain sum favors one long move, which makes shapes lopsided.
-pub fn align(from: Ring, to: Ring) -> List<Track> {
+fn align(from: Ring, to: Ring) -> List<Track> {
   require not from.is_empty(), not to.is_empty()
 
   // A path is found for each column, so the smaller ring supplies the columns.

@@ -1,5 +1,5 @@
 // Builds the movement from one icon to another.
-import ./align { align }
+import ./align { align_either_way }
 import ./canonical { canonical }
 import ./cut { divide }
 import ./geometry { Bounds, filled_point_near }
@@ -68,7 +68,7 @@ fn reduce_holes(from: Piece, to: Piece) -> MovingPiece {
   for i, partner in partners(carried, places) {
     holes.push(
       if partner is some(at) {
-        align(from.holes[i], to.holes[at])
+        align_either_way(from.holes[i], to.holes[at])
       } else {
         // A hole that ended outside the filled area would be drawn as a blot on its way there.
         shrink_ring(from.holes[i], filled_point_near(to, carried[i].bounds.center()))
@@ -76,5 +76,5 @@ fn reduce_holes(from: Piece, to: Piece) -> MovingPiece {
     )
   }
 
-  MovingPiece { outline: align(from.outline, to.outline), holes }
+  MovingPiece { outline: align_either_way(from.outline, to.outline), holes }
 }

@@ -187,19 +187,19 @@ fn best_shift(from: Ring, to: Ring, spin: Point, slack: F64) -> (Shift, F64)? {
 
   starts.sort_by(start => start.1)
 
-  // Canonical rings run the same way, unless they have so little area that rounding decides.
+  // Canonical rings run the same way, unless they cross themselves or have so little area that
+  // rounding decides. A thin one may land both ways, and is only reversed if that's twice as close.
+  var best: (Shift, F64)? = none
   for step in [1, -1] {
-    var best: Shift? = none, least = slack * slack
+    var limit = best.map(((_, miss)) => miss / 4.0) else slack * slack
     for (start, _) in starts {
       shift = Shift { start, step }
-      miss = miss_within(from, to, spin, shift, least) else continue
-      if best is none or miss < least { (best, least) = (some(shift), miss) }
+      miss = miss_within(from, to, spin, shift, limit) else continue
+      if best is none or miss < limit { (best, limit) = (some((shift, miss)), miss) }
     }
-
-    if best is some(shift) { return (shift, least) }
   }
 
-  none
+  best
 }
 
 // Returns the square of the farthest that a corner is off, or none if that's more than `limit`.

@@ -33,11 +33,11 @@ fn eight(height: F64, lean: F64) -> Icon {
 }
 
 test "a figure of eight stays open as its larger lobe becomes the smaller" {
-  button = clicked(eight(5.0, 0.2), [(0ms, eight(6.0, -0.3))])
-  expect shows(button.at(150ms), eight(5.5, -0.05), 0.15)
+  halfway = clicked(eight(5.0, 0.2), [(0ms, eight(6.0, -0.3))]).at(150ms)
+  expect stray(halfway, eight(5.5, -0.05)) <= 0.15 and stray(eight(5.5, -0.05), halfway) <= 0.15
 }
 
-// Returns a row of lobes, which lie above and below y = 12 by their heights and run alternate ways.
+// Returns a row of lobes, which reach above and below it by their heights and run alternate ways.
 // Between two, the outline crosses itself in mid-edge, at a corner or along a neck of no width.
 fn chain(heights: [F64], waist: [F64]) -> Ring {
   var out = ring([(0.0, 0.0)])
@@ -48,9 +48,12 @@ fn chain(heights: [F64], waist: [F64]) -> Ring {
   }
 
   back = out[1..].reversed().map(point => Point { ..point, y: -point.y })
-  (out + ring([(6.0 * F64(heights.size), 0.0)]) + back).map(
-    point => point + Point { x: 0.0, y: 12.0 }
-  )
+  width = 6.0 * F64(heights.size)
+
+  // The row is bent, or swapping its lobes' heights would only give it a half turn.
+  (out + ring([(width, 0.0)]) + back).map(point => {
+    Point { ..point, y: point.y + 8.0 + 0.08 * (point.x - width / 2.0).powi(2) }
+  })
 }
 
 test "lobes stay open when the balance between them tips" (seed: u64, turning: Bool) {
