@@ -45,8 +45,8 @@ None.
 - If the point limit makes the other pieces shed detail or shrink away, a piece that turns alone
   still keeps all of its points, and turns throughout the change.
 - Pieces are paired by their bounding boxes and areas, and as many are paired as can be. Holes are
-  paired in the same way, by their place within their piece. If two boxes in either icon differ by
-  less than a quarter of the larger one's diagonal, shapes are compared too.
+  paired in the same way, by their place within their piece. If two in either icon differ in box
+  and area by less than a quarter of the larger one's diagonal, shapes are compared too.
 - Travel is the sum of the squared distances that the points move, measured with the two outlines
   centered on each other at the same size.
 - An extra piece splits from, or merges with, the one whose filled area is nearest, among those

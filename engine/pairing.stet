@@ -15,7 +15,7 @@ pub fn Footprint.of(ring: Ring) -> Footprint {
 pub fn footprints(a: [Piece], b: [Piece]) -> (List<Footprint>, List<Footprint>) {
   var first = a.map(piece => Footprint.of(piece.outline))
   var second = b.map(piece => Footprint.of(piece.outline))
-  if has_alike_boxes(first) or has_alike_boxes(second) {
+  if has_look_alikes(first) or has_look_alikes(second) {
     for i, edit print in first { print.profile = profile(a[i], print.bounds) }
     for i, edit print in second { print.profile = profile(b[i], print.bounds) }
   }
@@ -23,11 +23,11 @@ pub fn footprints(a: [Piece], b: [Piece]) -> (List<Footprint>, List<Footprint>) 
   (first, second)
 }
 
-// Says whether two of the boxes differ by less than a quarter of the larger one's diagonal.
-fn has_alike_boxes(prints: [Footprint]) -> Bool {
+// Says whether two differ, in box and area, by less than a quarter of the larger one's diagonal.
+fn has_look_alikes(prints: [Footprint]) -> Bool {
   prints.any(print => {
     limit = (print.bounds.diagonal() / 4.0).powi(2)
-    prints.count(other => box_mismatch(print.bounds, other.bounds) < limit) > 1
+    prints.count(other => mismatch(print, other) < limit) > 1
   })
 }
 

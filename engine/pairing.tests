@@ -1,5 +1,5 @@
 import random
-import ./samples { box, scribble }
+import ./samples { box, left_arrow, scribble }
 import ./shapes { ring }
 
 fn block(x: F64, side: F64) -> Piece {
@@ -30,6 +30,12 @@ test "of rings with the same box, the partner is the one with the nearest area" 
   many = [sliver, half, box(0.0, 0.0, 8.0, 8.0)].map(points => Footprint.of(points))
   chosen = each(0..3)
   expect partners(many, [many[chosen]]).find(some(0)) == chosen
+}
+
+test "shapes aren't compared where areas already tell pieces apart, as with an arrow in a frame" {
+  frame = Piece { outline: box(0.0, 0.0, 24.0, 24.0), holes: [box(1.0, 1.0, 23.0, 23.0)] }
+  (prints, _) = footprints([frame, Piece { outline: left_arrow() }], [block(0.0, 8.0)])
+  expect prints.all(print => print.profile.is_empty())
 }
 
 // The model works from the rings themselves, and shares no measurement with the code. It returns
