@@ -37,6 +37,10 @@ test "a figure of eight stays open as its larger lobe becomes the smaller" {
   expect stray(halfway, eight(5.5, -0.05)) <= 0.15 and stray(eight(5.5, -0.05), halfway) <= 0.15
 }
 
+test "a figure of eight doesn't spin when its lobes only trade a little of their size" {
+  expect shows(clicked(eight(5.0, 0.2), [(0ms, eight(5.0, -0.2))]).at(150ms), eight(5.0, 0.0))
+}
+
 // Returns a row of lobes, which reach above and below it by their heights and run alternate ways.
 // Between two, the outline crosses itself in mid-edge, at a corner or along a neck of no width.
 fn chain(heights: [F64], waist: [F64]) -> Ring {

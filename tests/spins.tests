@@ -99,3 +99,13 @@ test "a symmetric icon stays where it is when some of its corners are nudged" (s
     }
   }
 }
+
+test "a nudge that moves to another corner doesn't turn the shape, if it's a copy as it stands" {
+  // Each of these is an exact copy of the first at some angle.
+  (folds, nudge) = (each(2, 3, 4, 6), each(0.1, 0.2, 0.3, 0.4))
+  var points = round(12.0, 12.0, 10.0, 2 * folds, dent: 0.7)
+  points[0].x += nudge
+  from = solid([points])
+  button = clicked(from, [(0ms, turned(from, 360.0 * F64(each(1..folds)) / F64(folds)))])
+  expect longest_move(button.at(1us), button.at(299_999us)) is some(travel) and travel <= nudge
+}
