@@ -1,7 +1,10 @@
 # Notes
 
 ## Open questions about the spec
-None.
+- In rule 10, does "fits as well" mean as closely, or just within the line? A square with one corner
+  off by 2%, sent to its exact copy at 100°, also fits at 10°, with the odd corner changing places.
+  Rule 7 wants it to keep its shape, so it takes the exact fit. From rest, though, a shape that fits
+  with no angle at all doesn't spin to find a closer fit.
 
 ## Rules that must always hold
 1. An icon at rest is exactly the one that I supplied, point for point.
@@ -33,6 +36,8 @@ None.
 - A fit gives way to one at a larger angle only if that's twice as close, and then only if it's just
   a few degrees farther (13° for a miss of 0.5%), or if the first is off by more than 1%. So a copy
   may take a fit that would itself be over the line, if that has the smaller angle.
+- A shape that's within the line with no angle at all gives way only to a fit that's a few degrees
+  off (26° for a miss of 1%, and 52° for 2%), unless it's in mid-turn.
 - A turn's angle and scale are those of the least-squares fit of the corners. An angle that moves no
   corner by more than 0.5% of the box's diagonal, or by more than the fit is off, counts as none.
 - In a turned copy, points in a row that differ only after the twelfth digit count as one.

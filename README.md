@@ -102,9 +102,11 @@ The first of these that applies decides what turns. A piece always turns with it
 
 It turns about the point that the rotation, scaling and shift leave in place, by the smallest angle
 that fits. A larger angle is only taken if it fits twice as closely, so a symmetric shape that's
-nudged doesn't spin. Its angle and size follow the easing, and differences from rounding are blended
-in. A copy that needs no angle slides and scales. If both ways round are as short, the change back
-goes the other way. A shape that's redirected to another copy turns on from where it is.
+nudged doesn't spin. Nor does one that's a copy as it stands, and isn't turning yet, even if a
+quarter or a half turn would fit exactly. Its angle and size follow the easing, and differences from
+rounding are blended in. A copy that needs no angle slides and scales. If both ways round are as
+short, the change back goes the other way. A shape that's redirected to another copy turns on from
+where it is.
 
 What turns gains no points and loses no detail, so it can take the whole of `max_points`.
 

@@ -25,11 +25,12 @@ pub data Bodies {
 // its `plain_form`.
 pub fn find_bodies(from: Icon, to: Icon, tolerance: F64, turning: [Piece]) -> Bodies {
   var parts = set_aside(from, to)
-  if turn_of(parts.from.pieces, parts.to.pieces) is some(turn) {
+  is_mid_turn = not turning.is_empty()
+  if turn_of(parts.from.pieces, parts.to.pieces, is_mid_turn) is some(turn) {
     return Bodies { still: parts.still, turns: [turn] }
   }
 
-  if as_a_whole(from, to, parts) is some(turn) { return Bodies { turns: [turn] } }
+  if as_a_whole(from, to, parts, is_mid_turn) is some(turn) { return Bodies { turns: [turn] } }
 
   // A single piece has already been tried as one body.
   if parts.from.pieces.size == 1 and parts.to.pieces.size == 1 { return blended(parts, tolerance) }
@@ -67,9 +68,9 @@ fn blended(parts: Parts, tolerance: F64) -> Bodies {
 
 // Returns the turn of a whole icon, including the pieces that were set aside, if there are both
 // those and others.
-fn as_a_whole(from: Icon, to: Icon, parts: Parts) -> Turn? {
+fn as_a_whole(from: Icon, to: Icon, parts: Parts, is_mid_turn: Bool = false) -> Turn? {
   if parts.still.pieces.is_empty() or parts.from.pieces.is_empty() { return none }
-  turn_of(from.pieces, to.pieces)
+  turn_of(from.pieces, to.pieces, is_mid_turn)
 }
 
 // Takes out the pieces that go on turning, along with their copies, and returns their turns.
@@ -114,9 +115,9 @@ fn piece_by_piece(from: [Piece], to: [Piece], tolerance: F64) -> Bodies {
   Bodies { turns, from: without(from, from_taken), to: without(to, to_taken), blend: others }
 }
 
-fn turn_of(from: [Piece], to: [Piece]) -> Turn? {
+fn turn_of(from: [Piece], to: [Piece], is_mid_turn: Bool = false) -> Turn? {
   if from.size != to.size { return none }
-  turn_between(from.map(distinct), to.map(distinct))
+  turn_between(from.map(distinct), to.map(distinct), is_mid_turn)
 }
 
 // Drops each corner that only floating point tells from the one before. Turning would merge those

@@ -23,19 +23,19 @@ pub fn slack(a: F64, b: F64) -> F64 { min(0.021 * max(a, b), 0.03 * min(a, b)) }
 const guess_error = 0.07
 
 // Returns the smallest turn that lays some canonical pieces on others, if they're a turned copy.
-pub fn turn_between(from: [Piece], to: [Piece]) -> Turn? {
+pub fn turn_between(from: [Piece], to: [Piece], is_mid_turn: Bool = false) -> Turn? {
   if from.size != to.size or point_count(from) != point_count(to) { return none }
 
   // A change and the change back share one search, so they go opposite ways even if it's a tie.
-  if from.map(piece_key) <= to.map(piece_key) { return smallest_turn(from, to) }
-  (try smallest_turn(to, from)).reversed()
+  if from.map(piece_key) <= to.map(piece_key) { return smallest_turn(from, to, is_mid_turn) }
+  (try smallest_turn(to, from, is_mid_turn)).reversed()
 }
 
 fn point_count(pieces: [Piece]) -> Int {
   pieces.sum(piece => piece.outline.size + piece.holes.sum(hole => hole.size))
 }
 
-fn smallest_turn(from: [Piece], to: [Piece]) -> Turn? {
+fn smallest_turn(from: [Piece], to: [Piece], is_mid_turn: Bool) -> Turn? {
   (before, after) = (try Shape.of(from), try Shape.of(to))
   guesses = guesses_for(before, after, slack)
   if guesses.is_empty() { return none }
@@ -55,6 +55,12 @@ fn smallest_turn(from: [Piece], to: [Piece]) -> Turn? {
   found = try contenders.min_by(fit => fit.angle().abs())
   fit = smallest_as_close(found, edit overlay, before, after)
   if fit.needs_no_angle(after) { return Turn { ends: fit.ends } }
+
+  // In mid-turn, loose fits could add up until the shape was no longer a copy.
+  if not is_mid_turn and unturned(fit, edit overlay, before, after) is some(ends) {
+    return Turn { ends }
+  }
+
   Turn { ends: fit.ends, pivot: pivot(before.frame, after.frame, fit.spin), angle: fit.angle() }
 }
 
@@ -76,6 +82,16 @@ fn smallest_as_close(take found: Fit, edit overlay: Overlay, before: Shape, afte
   }
 
   best
+}
+
+// Returns the tracks between shapes that are copies with no angle at all, unless the fit that was
+// found is within reach. A shape that has hardly changed mustn't spin, however well that would fit.
+fn unturned(found: Fit, edit overlay: Overlay, before: Shape, after: Shape) -> Tween? {
+  scale = 1.0 / found.spin.length()
+  ends = try overlay.lay(Point { x: scale, y: 0.0 }, slack(before.diagonal, after.diagonal * scale))
+  fit = Fit.of(ends, before, after)
+  is_out_of_reach = found.angle().abs() > reach_per_miss * fit.miss
+  if is_out_of_reach and fit.needs_no_angle(after) { fit.ends } else { none }
 }
 
 // A shape's corners and the diagonal of their box, measured by its frame.
@@ -203,8 +219,10 @@ fn Fit.gives_way_to(self, other: Fit) -> Bool {
 // A shape that's symmetric but for rounding mustn't turn on to its next fit, so the reach is only
 // 13 degrees for a miss of 0.5%, and less for a smaller one. A miss of over 1% isn't rounding.
 fn Fit.reach(self) -> F64 {
-  if @miss > 2.0 * rounding { tau } else { 45.0 * @miss }
+  if @miss > 2.0 * rounding { tau } else { reach_per_miss * @miss }
 }
+
+const reach_per_miss = 45.0
 
 // Returns the point that the rotation, the scaling and the shift together leave in place.
 fn pivot(before: Frame, after: Frame, spin: Point) -> Point {

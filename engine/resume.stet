@@ -24,7 +24,7 @@ pub fn resume(from: [Piece], to: [Piece]) -> List<Resumed> {
     var found = List<Resumed>(), doubted_rows = Set<Size>(), doubted_columns = Set<Size>()
     for i, choice in chosen {
       j = choice else continue
-      if turn_between(from[i..=i], to[j..=j]) is some(turn) {
+      if turn_between(from[i..=i], to[j..=j], is_mid_turn: true) is some(turn) {
         found.push(Resumed { from: i, to: j, turn })
       } else {
         doubted_rows.add(i)
@@ -45,7 +45,9 @@ pub fn resume(from: [Piece], to: [Piece]) -> List<Resumed> {
     for i, edit row in costs {
       for j, edit price in row {
         is_doubted = price is not none and (doubted_rows.has(i) or doubted_columns.has(j))
-        if is_doubted and turn_between(from[i..=i], to[j..=j]) is none { price = none }
+        if is_doubted and turn_between(from[i..=i], to[j..=j], is_mid_turn: true) is none {
+          price = none
+        }
       }
     }
   }

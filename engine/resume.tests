@@ -11,6 +11,6 @@ test "a glance never rules out a turned copy" (seed: u64) {
     bent = with_each_point(icon, p => p + Point { x: rng.float(), y: rng.float() } * nudge)
     from = canonical(icon).pieces
     to = canonical(turned(bent, 360.0 * rng.float(), 0.1 + 3.0 * rng.float())).pieces
-    expect resume(from, to).first()?.turn == turn_between(from, to)
+    expect resume(from, to).first()?.turn == turn_between(from, to, is_mid_turn: true)
   }
 }
