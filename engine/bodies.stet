@@ -97,7 +97,7 @@ fn piece_by_piece(from: [Piece], to: [Piece], tolerance: F64) -> Bodies {
       simplified.push((i, canonical_piece(simple)))
     } else if closest_match(i, before, after) is some(j)
         and turn_of(from[i..=i], to[j..=j]) is not none {
-      // A blend would drop this piece, but it may be in mid-turn.
+      // A blend would drop this piece, but it has a copy to go to.
       simplified.push((i, piece))
     }
   }

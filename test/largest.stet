@@ -68,6 +68,25 @@ fn main() {
     }
   }
 
+  // Hundreds of pieces in mid-turn each go on to a copy, wherever that is.
+  var swarm = Morph.new(icons[2])
+  swarm.go_to(turned(icons[2], 1.0), 0ms)
+  for click in 1..6 {
+    target = Icon { pieces: specks(limit / 3, edit rng).map(outline => Piece { outline }) }
+    began = Clock.monotonic()
+    swarm.go_to(turned(target, rng.float() * tau), click * 70ms)
+    slowest = max(slowest, Clock.monotonic() - began)
+    if swarm.at((click + 1) * 70ms).point_count() != target.point_count() { panic("some melted") }
+  }
+
+  // Half of the limit stays still, while the other half has no room to spare.
+  (kept, wavy) = (icons[1].pieces, flower(Point { x: 30.0, y: 0.0 }, 9.0, limit / 2, 5.0))
+  var badged = Morph.new(Icon { pieces: kept + [Piece { outline: wavy }] })
+  badged.go_to(Icon { pieces: kept + icons[2].pieces[..limit / 6] }, 0ms)
+  if not badged.at(150ms).pieces.any(piece => kept[0].outline.all(at => piece.outline.has(at))) {
+    panic("a piece that's in both icons moved")
+  }
+
   // A change that's taken back is over as quickly as it went.
   for i, home in icons {
     var brushed = Morph.new(home, Options { quick_returns: true })

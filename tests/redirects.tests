@@ -2,7 +2,7 @@
 import morph { Icon, Options, Piece, Point, ring }
 import random
 import ../demo/icons { grid, radio_off, stop }
-import ../engine/samples { box, relisted, round, solid, turned }
+import ../engine/samples { box, relisted, round, solid, turned, with_each_point }
 import ../engine/screen { all_points, shows, spans }
 import ./buttons { clicked }
 
@@ -93,4 +93,15 @@ test "turning squares still merge, if there aren't enough copies for all of them
   button = clicked(grid(), [(0ms, turned(grid(), 20.0)), (150ms, stop())])
   plain = clicked(button.at(150ms), [(150ms, stop())], Options { turning: false })
   expect shows(button.at(300ms), plain.at(300ms))
+}
+
+test "hands of extreme sizes are redirected with finite frames" {
+  sizes = [5e-324, 1e-300, 1e-160, 1.0, 4e98]
+  (first, last) = (each(sizes), each(sizes))
+  button = clicked(with_each_point(clock(60.0, 0.0), point => point * first), [
+    (0ms, with_each_point(clock(90.0, 180.0), point => point * first)),
+    (150ms, with_each_point(clock(60.0, 0.0), point => point * last)),
+  ])
+
+  expect all_points(button.at(300ms)).all(point => point.is_finite())
 }
