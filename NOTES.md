@@ -79,7 +79,8 @@
 - An interruption may drop a piece or a hole that's smaller than the tolerance in every direction,
   unless it turns or stays still. A change from rest drops nothing that can be seen.
 - After a change's first instant, and until it ends, outlines run one way and holes the other,
-  whichever way they were supplied. A ring that crosses itself, in the visible shape or in the new
-  icon, runs whichever way has less travel. A ring that turns may also run either way if it has no
-  area, or is thinner than a copy may be off by.
+  whichever way they were supplied. But from when I ask for or leave an icon with a ring that
+  crosses itself, until the next rest, any ring that crosses itself runs whichever way has less
+  travel. A ring that turns may also run either way if it crosses itself, has no area, or is thinner
+  than a copy may be off by.
 - A negative duration, or a tolerance that's negative or NaN, is the caller's mistake and panics.

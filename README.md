@@ -156,8 +156,8 @@ The proofs leave two gaps.
 - With `turning` off, or with no turned copy, nothing turns and no frame is affected.
 - Corners are kept, and the alignment and the one-to-one pairing by boxes and areas are the best of
   all those that a brute-force search finds, by measurements of its own.
-- An outline that crosses itself, like an hourglass, goes whichever way round has less travel, so
-  its lobes stay open in a small change, whichever is larger.
+- An outline that you supply crossing itself, like an hourglass, goes whichever way round has less
+  travel, so its lobes stay open in a small change, whichever is larger.
 - Pieces or holes that share a box, like the bars of an ×, each go the short way in a small change.
 - No outline crosses itself between any two of the demo's icons from rest, when a convex piece
   splits or merges, after one interruption among the demo's convex icons, or after a dozen clicks

@@ -8,7 +8,9 @@
 
 pub module
 
+import ./engine/bodies { History }
 import ./engine/canonical { is_same_icon }
+import ./engine/crossing { has_lobes }
 import ./engine/route { Route, plan }
 import ./engine/shapes
 
@@ -59,9 +61,9 @@ type Change {
   start: Duration,
   duration: Duration,
 
-  // What was visible at the time `start`, and those of its pieces that were in mid-turn.
+  // What was visible at the time `start`, and how it had come about.
   origin: Icon,
-  turning: List<Piece>,
+  history: History,
   route: Route,
 
   // The target before this change, and how much longer the icon needed to reach it.
@@ -119,13 +121,18 @@ pub fn Morph.go_to(edit self, icon: Icon, now: Duration) fails Problem {
   if not is_same_icon(icon, @target) {
     // Only interruptions pile up points, so an icon that's at rest keeps all of its corners.
     tolerance = if @is_moving(now) { @options.tolerance } else { 0.0 }
-    (origin, turning) = (@at(now), @turning_at(now))
-    route = plan(origin, icon, tolerance, @options.max_points, @options.turning, turning)
+    origin = @at(now)
+    history = History {
+      turning: @turning_at(now),
+      has_lobes: @has_lobes_at(now) or has_lobes(icon),
+    }
+
+    route = plan(origin, icon, tolerance, @options.max_points, @options.turning, history)
     @change = Change {
       start: now,
       duration: @time_to(icon, now),
       origin,
-      turning,
+      history,
       route,
       previous: @target,
       unfinished: @time_needed(now),
@@ -139,9 +146,18 @@ pub fn Morph.go_to(edit self, icon: Icon, now: Duration) fails Problem {
 fn Morph.turning_at(self, now: Duration) -> List<Piece> {
   change = @change else return []
   if not @is_moving(now) { return [] }
-  if now <= change.start { return change.route.turning_at(0.0, change.turning) }
+  if now <= change.start { return change.route.turning_at(0.0, change.history.turning) }
   elapsed = (now - change.start).float_seconds() / change.duration.float_seconds()
-  change.route.turning_at(@options.easing.apply(elapsed), change.turning)
+  change.route.turning_at(@options.easing.apply(elapsed), change.history.turning)
+}
+
+// Says whether the visible shape comes from an icon with a ring that crosses itself.
+fn Morph.has_lobes_at(self, now: Duration) -> Bool {
+  if @change is some(change) and @is_moving(now) {
+    change.history.has_lobes
+  } else {
+    has_lobes(@target)
+  }
 }
 
 spec fn Morph.is_taken_back(self, icon: Icon, now: Duration) -> Bool {

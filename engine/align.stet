@@ -14,9 +14,10 @@ import ./shapes { Point, Ring }
 import ./tween { Track }
 
 // Pairs up two canonical outlines, or two holes. A ring that crosses itself has lobes that run both
-// ways, so its canonical direction means nothing, and it goes whichever way has less travel.
-pub fn align_either_way(from: Ring, to: Ring) -> List<Track> {
+// ways, so if it may be reversed, it goes whichever way has less travel.
+pub fn align_rings(from: Ring, to: Ring, may_reverse: Bool) -> List<Track> {
   tracks = align(from, to)
+  if not may_reverse { return tracks }
 
   // A tie or a rounding error never reverses a ring.
   limit = travel_of(tracks) - 1e-10

@@ -21,11 +21,21 @@ pub data Bodies {
   blend: Tween = Tween { pieces: [] },
 }
 
-// Both icons have to be canonical. `turning` has the pieces of `from` that are in mid-turn, each in
-// its `plain_form`.
-pub fn find_bodies(from: Icon, to: Icon, tolerance: F64, turning: [Piece]) -> Bodies {
+// What a plan needs to know about a change, which the visible shape and the target don't show.
+pub data History {
+  // The visible pieces that are in mid-turn, each in its `plain_form`.
+  turning: List<Piece> = [],
+
+  // Whether the target, or an icon that the visible shape came from, has a ring that crosses
+  // itself. A frame between other icons can cross itself too, but reversing it would turn it inside
+  // out.
+  has_lobes: Bool = false,
+}
+
+// Both icons have to be canonical.
+pub fn find_bodies(from: Icon, to: Icon, tolerance: F64, history: History) -> Bodies {
   var parts = set_aside(from, to)
-  is_mid_turn = not turning.is_empty()
+  is_mid_turn = not history.turning.is_empty()
   if turn_of(parts.from.pieces, parts.to.pieces, is_mid_turn) is some(turn) {
     return Bodies { still: parts.still, turns: [turn] }
   }
@@ -33,15 +43,17 @@ pub fn find_bodies(from: Icon, to: Icon, tolerance: F64, turning: [Piece]) -> Bo
   if as_a_whole(from, to, parts, is_mid_turn) is some(turn) { return Bodies { turns: [turn] } }
 
   // A single piece has already been tried as one body.
-  if parts.from.pieces.size == 1 and parts.to.pieces.size == 1 { return blended(parts, tolerance) }
+  if parts.from.pieces.size == 1 and parts.to.pieces.size == 1 {
+    return blended(parts, tolerance, history.has_lobes)
+  }
 
-  turns = take_resumed(edit parts, turning)
-  others = piece_by_piece(parts.from.pieces, parts.to.pieces, tolerance)
+  turns = take_resumed(edit parts, history.turning)
+  others = piece_by_piece(parts.from.pieces, parts.to.pieces, tolerance, history.has_lobes)
   Bodies { ..others, still: parts.still, turns: turns + others.turns }
 }
 
 // Does that job with turning off.
-pub fn find_stills(from: Icon, to: Icon, tolerance: F64) -> Bodies {
+pub fn find_stills(from: Icon, to: Icon, tolerance: F64, history: History) -> Bodies {
   claim result.turns.is_empty()
 
   var parts = set_aside(from, to)
@@ -56,13 +68,13 @@ pub fn find_stills(from: Icon, to: Icon, tolerance: F64) -> Bodies {
     if unmoved < parts.still.pieces.size { parts = Parts { still: Tween { pieces: [] }, from, to } }
   }
 
-  blended(parts, tolerance)
+  blended(parts, tolerance, history.has_lobes)
 }
 
-fn blended(parts: Parts, tolerance: F64) -> Bodies {
+fn blended(parts: Parts, tolerance: F64, may_reverse: Bool) -> Bodies {
   claim result.turns.is_empty()
 
-  others = blend(simplify(parts.from, tolerance), parts.to)
+  others = blend(simplify(parts.from, tolerance), parts.to, may_reverse)
   Bodies { still: parts.still, from: parts.from, to: parts.to, blend: others }
 }
 
@@ -88,7 +100,7 @@ fn take_resumed(edit parts: Parts, turning: [Piece]) -> List<Turn> {
 pub fn plain_form(piece: Piece) -> Piece { canonical_piece(distinct(canonical_piece(piece))) }
 
 // Turns each piece that's paired, one to one, with a turned copy of itself.
-fn piece_by_piece(from: [Piece], to: [Piece], tolerance: F64) -> Bodies {
+fn piece_by_piece(from: [Piece], to: [Piece], tolerance: F64, may_reverse: Bool) -> Bodies {
   // Pieces are paired without their fine detail, as in any blend, but they turn with all of it.
   var simplified = List<(Size, Piece)>()
   (before, after) = footprints(from, to)
@@ -104,7 +116,7 @@ fn piece_by_piece(from: [Piece], to: [Piece], tolerance: F64) -> Bodies {
 
   simplified = simplified.sorted_by(((_, piece)) => piece_key(piece))
   var turns = List<Turn>(), from_taken = Set<Size>(), to_taken = Set<Size>()
-  others = blend_except(simplified.map(((_, piece)) => piece), to, (at, j) => {
+  others = blend_except(simplified.map(((_, piece)) => piece), to, may_reverse, (at, j) => {
     i = simplified[at].0
     turns.push(turn_of(from[i..=i], to[j..=j]) else return false)
     from_taken.add(i)

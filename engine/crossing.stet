@@ -1,12 +1,16 @@
 // Finds out whether a ring crosses itself. One that only touches itself, like a keyhole, doesn't.
 import math { pi, tau }
 import ./geometry { Bounds, signed_area }
-import ./shapes { Point, Ring }
+import ./shapes { Icon, Point, Ring }
 
 // Anything closer than this share of a ring's diagonal is put down to floating point.
 const noise = 1e-9
 
 data Edge { start: Point, end: Point }
+
+pub fn has_lobes(icon: Icon) -> Bool {
+  icon.pieces.any(piece => crosses_itself(piece.outline) or piece.holes.any(crosses_itself))
+}
 
 pub fn crosses_itself(ring: Ring) -> Bool {
   bounds = Bounds.of(ring)

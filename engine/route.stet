@@ -4,7 +4,7 @@
 // tolerance usually makes up for that. When it doesn't, the route opens by flattening the visible
 // shape's finest detail, which takes no new points and frees some for the rest of the way.
 import ./blend { blend }
-import ./bodies { Bodies, find_bodies, find_stills, plain_form }
+import ./bodies { Bodies, History, find_bodies, find_stills, plain_form }
 import ./canonical { canonical }
 import ./geometry { Bounds }
 import ./shapes { Icon, Piece }
@@ -102,14 +102,13 @@ pub proof fn progress_is_steady(start: F64, end: F64, a: F64, b: F64) {
 // The detail that's flattened starts at 2^-10 of the shape's size, and doubles until there's room.
 const finest_level = 10
 
-// `turning` has the visible pieces that are in mid-turn, as `Route.turning_at` returns them.
 pub fn plan(
   visible: Icon,
   target: Icon,
   tolerance: F64,
   max_points: Int,
   may_turn: Bool,
-  turning: [Piece] = [],
+  history: History = History {},
 ) -> Route {
   proved require visible.points() <= max_points and target.points() <= max_points
   claim result.fits(max_points)
@@ -120,9 +119,9 @@ pub fn plan(
 
   (start, end) = (canonical(visible), canonical(target))
   Bodies { still, turns, from, to, blend: direct } = if may_turn {
-    find_bodies(start, end, tolerance, turning)
+    find_bodies(start, end, tolerance, history)
   } else {
-    find_stills(start, end, tolerance)
+    find_stills(start, end, tolerance, history)
   }
 
   // What turns or stays still keeps all of its points, so the others have to make do with the rest.
@@ -132,12 +131,12 @@ pub fn plan(
     panic("turning or staying still adds no points")
   }
 
-  (opening, main) = detour(from, to, room)
+  (opening, main) = detour(from, to, room, history.has_lobes)
   Route { still, turns, opening, main }
 }
 
 // Returns the two parts of a route between icons that are too detailed to blend directly.
-fn detour(start: Icon, target: Icon, max_points: Int) -> (Opening, Tween) {
+fn detour(start: Icon, target: Icon, max_points: Int, may_reverse: Bool) -> (Opening, Tween) {
   proved require start.points() <= max_points and target.points() <= max_points
   claim result.0.tween.points() <= max_points and result.1.points() <= max_points
   claim 1.0 / 1024.0 <= result.0.share <= 0.5
@@ -150,7 +149,7 @@ fn detour(start: Icon, target: Icon, max_points: Int) -> (Opening, Tween) {
     if coarse.point_count() + target.point_count() > max_points { continue }
 
     // Cuts add points too, so this still may not fit.
-    main = blend(coarse, target)
+    main = blend(coarse, target, may_reverse)
     if main.point_count() <= max_points {
       return (Opening { tween: flatten(start, size * share), share }, main)
     }

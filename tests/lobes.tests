@@ -2,7 +2,7 @@
 import math { tau }
 import morph { Icon, Options, Piece, Point, Ring, ring }
 import random
-import ../engine/samples { box, relisted, solid, turned }
+import ../engine/samples { box, play, relisted, solid, turned }
 import ../engine/screen { shows, stray }
 import ./buttons { clicked }
 
@@ -20,6 +20,18 @@ test "an hourglass's base gets wider, and narrower again" {
   to = either_way(hourglass(after), each(false, true))
   button = clicked(from, [(0ms, to)], Options { turning: each(true, false) })
   expect shows(button.at(150ms), hourglass(0.5))
+}
+
+test "an hourglass sets out for a triangle alike, whichever of its lobes is just the larger" {
+  // The triangle is tilted, so that no two ways to it tie.
+  (target, back) = (turned(play(), each(20.0, 100.0, 250.0)), each(30ms, 150ms))
+  buttons = [-0.01, 0.01].map(flare => {
+    clicked(hourglass(flare), [(0ms, target), (back, turned(target, 0.0, 0.8))])
+  })
+
+  for time in [back, back + 150ms] {
+    expect stray(buttons[0].at(time), buttons[1].at(time)) <= 0.06
+  }
 }
 
 // Its lobes meet at two of its corners. The right one is the larger if `lean` is positive.

@@ -104,16 +104,26 @@ test "play, pause and stop don't cross, however they're clicked" (seed: u64) {
   }
 }
 
-test "no outline or hole of the demo's icons turns over, however they're clicked" (seed: u64) {
+fn never_turns_over(seed: u64) -> Bool {
   var rng = random.new(seed)
   all = demo_icons()
   var button = Morph.new(all[0]), now = 0s, chosen = 0
   for _ in 0..4 {
     chosen = (chosen + 1 + rng.below(all.size - 1)) % all.size
     button.go_to(relisted(all[chosen], edit rng), now)
-    expect not frames(button, now).any(is_turned_over)
+    if frames(button, now).any(is_turned_over) { return false }
     now += rng.below(330) * 1ms
   }
+
+  true
+}
+
+test "no outline or hole of the demo's icons turns over, however they're clicked" (seed: u64) {
+  expect never_turns_over(seed)
+}
+
+test "a frame that crosses itself by accident isn't reversed, though that would be less travel" {
+  expect never_turns_over(each(509, 2228, 8771))
 }
 
 fn shifted(icon: Icon, shift: Point) -> Icon {
