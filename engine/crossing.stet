@@ -1,5 +1,6 @@
 // Finds out whether a ring crosses itself. One that only touches itself, like a keyhole, doesn't.
 import math { pi, tau }
+import ./canonical { canonical }
 import ./geometry { Bounds, signed_area }
 import ./shapes { Icon, Point, Ring }
 
@@ -9,7 +10,9 @@ const noise = 1e-9
 data Edge { start: Point, end: Point }
 
 pub fn has_lobes(icon: Icon) -> Bool {
-  icon.pieces.any(piece => crosses_itself(piece.outline) or piece.holes.any(crosses_itself))
+  // A spike of no width may bend either way, and the icon's listing mustn't decide which.
+  canonical(icon).pieces
+    .any(piece => crosses_itself(piece.outline) or piece.holes.any(crosses_itself))
 }
 
 pub fn crosses_itself(ring: Ring) -> Bool {

@@ -1,5 +1,5 @@
 import random
-import ./samples { box, left_arrow, round, scribble }
+import ./samples { box, left_arrow, relisted, round, scribble, solid }
 import ./screen { crosses }
 import ./shapes { ring }
 
@@ -24,4 +24,12 @@ test "a ring that only touches itself, or closes on a rounding error, doesn't cr
   )
 
   expect not crosses_itself(points) and not crosses_itself(points.reversed())
+}
+
+test "whether an icon has lobes doesn't depend on how it's listed" (seed: u64) {
+  var rng = random.new(seed)
+  for _ in 0..100 {
+    icon = solid([scribble(edit rng)])
+    expect has_lobes(relisted(icon, edit rng)) == has_lobes(icon)
+  }
 }
