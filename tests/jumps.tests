@@ -18,7 +18,9 @@ fn jump_between(button: Morph, from: Duration, to: Duration) -> Duration? {
   allowed = reach(button.options, to - from)
   if longest_move(before, after) is some(distance) and distance <= allowed { return none }
   if to - from <= 1us {
-    return if looks_like(before, after, allowed) { none } else { to }
+    // A cut that has just opened is an edge of the later frame alone.
+    is_smooth = looks_like(before, after, allowed) or looks_like(after, before, allowed)
+    return if is_smooth { none } else { to }
   }
 
   middle = from + (to - from) / 2
