@@ -36,8 +36,8 @@
 - A fit gives way to one at a larger angle only if that's twice as close, and then only if it's just
   a few degrees farther (13° for a miss of 0.5%), or if the first is off by more than 1%. So a copy
   may take a fit that would itself be over the line, if that has the smaller angle.
-- A shape that's within the line with no angle at all gives way only to a fit that's a few degrees
-  off (26° for a miss of 1%, and 52° for 2%), unless it's in mid-turn.
+- A shape that's within the line with no angle at all gives way only to a fit that's near (within
+  26° for a miss of 1%, and 52° for 2%), unless it's in mid-turn.
 - A turn's angle and scale are those of the least-squares fit of the corners. An angle that moves no
   corner by more than 0.5% of the box's diagonal, or by more than the fit is off, counts as none.
 - In a turned copy, points in a row that differ only after the twelfth digit count as one.

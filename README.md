@@ -205,3 +205,6 @@ plan than a blend. slow/planning.stet measures it. It can more than double the t
 dozens or hundreds of small pieces or holes that are all alike, and for a hole of thousands of
 points in a disc. Up to 1,024 points, that was usually 2 to 3 times. The worst was a circle of 100
 dots that only just fails to be a copy, at 6 ms instead of 0.25 ms.
+
+Redirecting hundreds of like pieces in mid-turn, to an icon that isn't a copy as a whole, takes up
+to about 50 ms, which can be eight times as long as the same change from rest.
