@@ -74,7 +74,8 @@ the way out. An icon that set out from rest 60ms ago is home 60ms later, with ei
 then stops moving. So a pointer that only brushes a button doesn't leave it drifting.
 
 Only the time changes. The way back goes through the same shapes, with the easing played in full.
-Any other change takes `duration`, and no return takes longer.
+Any other change takes `duration`, and no return takes longer. A quick return is a change too, and
+can be taken back in its turn.
 
 If the change that's taken back had interrupted another, the icon never reached the one that it
 returns to. So that it doesn't jump, the return also gets what the interrupted change had left. With
@@ -108,7 +109,8 @@ rounding are blended in. A copy that needs no angle slides and scales. If both w
 short, the change back goes the other way. A shape that's redirected to another copy turns on from
 where it is.
 
-What turns gains no points and loses no detail, so it can take the whole of `max_points`.
+What turns gains no points and loses no detail, so it can take the whole of `max_points`. It turns
+throughout the change, even if that limit makes the other pieces shed detail or shrink away.
 
 ## What's proved
 These hold for every call that returns.
@@ -169,7 +171,8 @@ The proofs leave two gaps.
 
 ## What's checked at run time
 Some indexes, sums and conversions, that what turns or stays still leaves room for the other pieces,
-and that `duration` and `tolerance` aren't negative. A check that fails panics.
+that `duration` isn't negative, and that `tolerance` is neither negative nor NaN. A check that fails
+panics.
 
 ## Limits
 Where a piece doesn't turn, its points move in straight lines, so rings can cross during a change.
