@@ -122,6 +122,21 @@ test "an icon that's refused changes nothing" {
   expect button.at(200ms) == expected and button.target == pause()
 }
 
+fn refusal(outlines: [Ring], options: Options = Options {}) -> Text {
+  _ = Morph.new(solid(outlines), options) catch problem { return "{problem}" }
+  "accepted"
+}
+
+test "a refusal names too many points before anything else, and then the first bad piece" {
+  not_a_number = ring([(0.0, 0.0), (F64.nan(), 0.0), (0.0, 4.0)])
+  line = ring([(0.0, 0.0), (4.0, 4.0)])
+  expect refusal([not_a_number, line])
+    == "piece 0 has a coordinate that isn't between -1e100 and 1e100"
+  expect refusal([line, not_a_number]) == "piece 0 has an outline or a hole of fewer than 3 points"
+  expect refusal([not_a_number, line], Options { max_points: 4 })
+    == "the icon has 5 points, and max_points is 4"
+}
+
 test "a change from rest keeps detail that's finer than the tolerance" {
   circle = solid([round(12.0, 12.0, 10.0, 40)])
   var button = Morph.new(circle, Options { tolerance: 2.0 })

@@ -109,6 +109,11 @@ pub fn shows(frame: Icon, icon: Icon, tolerance: F64 = 0.06) -> Bool {
   }))
 }
 
+// Says whether a frame has an icon's pieces, to within 0.02, and no others.
+pub fn shows_only(frame: Icon, icon: Icon) -> Bool {
+  frame.pieces.size == icon.pieces.size and shows(frame, icon, 0.02)
+}
+
 // Returns the distances between a ring's corners, from the shortest to the longest.
 pub fn spans(points: Ring) -> List<F64> {
   points.flat_map(a => points.map(b => (a - b).length())).sorted()

@@ -3,7 +3,7 @@ import math { tau }
 import morph { Icon, Options, Piece, Point, Ring, ring }
 import random
 import ../engine/samples { box, play, relisted, solid, turned }
-import ../engine/screen { shows, stray }
+import ../engine/screen { shows, shows_only, stray }
 import ./buttons { clicked }
 
 fn hourglass(flare: F64) -> Icon {
@@ -20,6 +20,12 @@ test "an hourglass's base gets wider, and narrower again" {
   to = either_way(hourglass(after), each(false, true))
   button = clicked(from, [(0ms, to)], Options { turning: each(true, false) })
   expect shows(button.at(150ms), hourglass(0.5))
+}
+
+test "an hourglass stays open when its change is taken back" {
+  clicks = [(0ms, hourglass(2.0)), (150ms, hourglass(0.0))]
+  button = clicked(hourglass(0.0), clicks, Options { turning: each(true, false) })
+  expect shows_only(button.at(300ms), hourglass(0.5))
 }
 
 test "an hourglass sets out for a triangle alike, whichever of its lobes is just the larger" {

@@ -3,7 +3,7 @@ import morph { Icon, Options, Piece, Point, ring }
 import random
 import ../demo/icons { grid, radio_off, stop }
 import ../engine/samples { box, relisted, round, solid, turned, with_each_point }
-import ../engine/screen { all_points, shows, spans }
+import ../engine/screen { all_points, shows, shows_only, spans }
 import ./buttons { clicked }
 
 // The hands are turned clockwise from 12:00 by so many degrees.
@@ -30,6 +30,22 @@ test "they turn back whenever it's taken back" {
   button = clicked(clock(60.0, 0.0), clicks, Options { easing: :linear })
   share = F64(ms) / 300.0 / 2.0
   expect shows(button.at(ms * 1ms + 150ms), clock(60.0 + 30.0 * share, 180.0 * share))
+}
+
+test "a clock's hands keep their shapes in a quick return" {
+  home = clock(60.0, 0.0)
+  button =
+    clicked(home, [(0ms, clock(90.0, 180.0)), (150ms, home)], Options { quick_returns: true })
+  expect has_corner(button.at(225ms), 17.54, 9.70) and has_corner(button.at(225ms), 18.36, 5.64)
+  expect shows_only(button.at(225ms), clock(67.5, 45.0))
+  expect button.is_moving(299ms) and not button.is_moving(300ms) and button.at(300ms) == home
+}
+
+test "a clock's hands are still in mid-turn after a change that has had no time" {
+  home = clock(60.0, 0.0)
+  button = clicked(home, [(0ms, clock(90.0, 180.0)), (150ms, stop()), (150ms, home)])
+  expect has_corner(button.at(300ms), 17.54, 9.70) and has_corner(button.at(300ms), 18.36, 5.64)
+  expect shows_only(button.at(300ms), clock(67.5, 45.0))
 }
 
 // Some of these differ only in size, in a hole or by being mirror images, and two are the same.

@@ -4,7 +4,7 @@ import morph { Icon, Options, Point, ring }
 import random
 import ../demo/icons { grid, menu, play, stop }
 import ../engine/samples { box, relisted, round, solid, turned, with_each_point }
-import ../engine/screen { longest_move, shows, stray }
+import ../engine/screen { longest_move, shows, shows_only, stray }
 import ./buttons { clicked, frames }
 
 fn plus() -> Icon {
@@ -45,6 +45,12 @@ test "a square with one corner nudged doesn't turn" {
   nudged = solid([ring([(6.5, 6.0), (18.0, 6.0), (18.0, 18.0), (6.0, 18.0)])])
   halfway = solid([ring([(6.25, 6.0), (18.0, 6.0), (18.0, 18.0), (6.0, 18.0)])])
   expect shows(clicked(stop(), [(0ms, nudged)]).at(150ms), halfway)
+}
+
+test "a square with one corner 2% off turns to its exact copy, past a fit that's much looser" {
+  bent = solid([ring([(6.35, 6.0), (18.0, 6.0), (18.0, 18.0), (6.0, 18.0)])])
+  halfway = solid([ring([(12.96, 3.82), (20.45, 12.74), (11.26, 20.45), (3.55, 11.26)])])
+  expect shows_only(clicked(bent, [(0ms, turned(bent, 100.0))]).at(150ms), halfway)
 }
 
 fn slanted_menu(by: F64) -> Icon {

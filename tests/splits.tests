@@ -3,7 +3,15 @@ import morph { Icon, Morph, Piece, Point, Ring, ring }
 import random
 import ../demo/icons
 import ../engine/samples { box, relisted, round, solid }
-import ../engine/screen { longest_move, looks_like }
+import ../engine/screen { longest_move, looks_like, shows_only }
+import ./buttons { clicked }
+
+test "a square grows from an icon with no pieces, and shrinks away to it" {
+  (from, to) = each((solid([]), icons.stop()), (icons.stop(), solid([])))
+  button = clicked(from, [(0ms, to)])
+  expect shows_only(button.at(150ms), solid([box(9.0, 9.0, 15.0, 15.0)]))
+  expect button.at(300ms) == to
+}
 
 // A radio button with a small dot.
 fn bullseye() -> Icon {

@@ -1,9 +1,10 @@
 // A piece that's the same, and in the same place, in both icons stays still.
-import morph { Icon, Morph, Options, Point }
+import morph { Icon, Morph, Options, Point, ring }
 import random
 import ../demo/icons { menu, radio_on, stop }
+import ../engine/geometry { signed_area }
 import ../engine/samples { box, doodle, relisted, round, solid, tilted_polygon, with_each_point }
-import ../engine/screen { shows }
+import ../engine/screen { shows, shows_only }
 import ./buttons { clicked, frames }
 
 fn both(icon: Icon, other: Icon) -> Icon { Icon { pieces: icon.pieces + other.pieces } }
@@ -17,6 +18,31 @@ test "a square stays still as it loses its underline and gains a badge" {
   back = each(100ms, 200ms, 300ms)
   button.go_to(underlined, back)
   expect frames(button, back).all(frame => shows(frame, stop()))
+}
+
+test "one bar of a plus stays still while the other shrinks away" {
+  (across, upright) = (box(5.0, 11.0, 19.0, 13.0), box(11.0, 5.0, 13.0, 19.0))
+  options = Options { turning: each(true, false) }
+  button = clicked(solid([across, upright]), [(0ms, solid([across]))], options)
+  expect shows_only(button.at(150ms), solid([across, box(11.5, 8.5, 12.5, 15.5)]))
+}
+
+test "a square stays still while the point limit makes its underline shrink away first" {
+  underlined = both(stop(), solid([box(3.0, 23.0, 21.0, 25.0)]))
+  triangles = solid([
+    ring([(0.0, 0.0), (4.0, 0.0), (0.0, 4.0)]),
+    ring([(20.0, 0.0), (24.0, 0.0), (24.0, 4.0)]),
+  ])
+
+  button = clicked(underlined, [(0ms, both(stop(), triangles))], Options { max_points: 10 })
+  for ms in 0..=300 {
+    frame = button.at(ms * 1ms)
+    expect shows(frame, stop(), 0.02) and frame.point_count() <= 10
+  }
+
+  expect shows_only(button.at(75ms), both(stop(), solid([box(5.81, 23.31, 18.19, 24.69)])))
+  filled = button.at(150ms).pieces.filter(piece => signed_area(piece.outline) != 0.0)
+  expect shows_only(Icon { pieces: filled }, stop())
 }
 
 fn lowered(icon: Icon, by: F64) -> Icon {
