@@ -1,13 +1,12 @@
 // Decides which pieces stay still, and which turn together.
 import ./blend { blend, blend_except }
-import ./canonical { canonical_piece, piece_key }
-import ./fit { rounding, turn_between }
-import ./geometry { Bounds }
-import ./overlay { Frame, Overlay, corners, mean }
+import ./canonical { canonical_piece, distinct, piece_key, plain_form }
+import ./fit { turn_between }
 import ./pairing { closest_match, footprints }
 import ./resume { resume }
-import ./shapes { Icon, Piece, Point, Ring }
+import ./shapes { Icon, Piece }
 import ./simplify { simplify, simplify_piece }
+import ./stills { Parts, max_drift, set_aside }
 import ./turn { Turn }
 import ./tween { Tween }
 
@@ -96,9 +95,6 @@ fn take_resumed(edit parts: Parts, turning: [Piece]) -> List<Turn> {
   pairs.map(pair => pair.turn)
 }
 
-// Returns a form of a piece that's the same in a frame as it is at the start of the next turn.
-pub fn plain_form(piece: Piece) -> Piece { canonical_piece(distinct(canonical_piece(piece))) }
-
 // Turns each piece that's paired, one to one, with a turned copy of itself.
 fn piece_by_piece(from: [Piece], to: [Piece], tolerance: F64, may_reverse: Bool) -> Bodies {
   // Pieces are paired without their fine detail, as in any blend, but they turn with all of it.
@@ -132,24 +128,6 @@ fn turn_of(from: [Piece], to: [Piece], is_mid_turn: Bool = false) -> Turn? {
   turn_between(from.map(distinct), to.map(distinct), is_mid_turn)
 }
 
-// Drops each corner that only floating point tells from the one before. Turning would merge those
-// in some frames and not in others, which then wouldn't be copies of each other.
-fn distinct(piece: Piece) -> Piece {
-  Piece { outline: distinct_ring(piece.outline), holes: piece.holes.map(distinct_ring) }
-}
-
-fn distinct_ring(ring: Ring) -> Ring {
-  bounds = Bounds.of(ring)
-  noise = 1e-12 * max(bounds.low.max_abs_component(), bounds.high.max_abs_component())
-  var kept: Ring = [], previous = ring[ring.size - 1]
-  for point in ring {
-    if (point - previous).max_abs_component() > noise { kept.push(point) }
-    previous = point
-  }
-
-  if kept.is_empty() { [ring[0]] } else { kept }
-}
-
 fn without(pieces: [Piece], taken: Set<Size>) -> Icon {
   var others = List<Piece>()
   for i, piece in pieces {
@@ -157,70 +135,4 @@ fn without(pieces: [Piece], taken: Set<Size>) -> Icon {
   }
 
   Icon { pieces: others }
-}
-
-// The pieces that are the same, and in the same place, in two icons, and what's left of each icon.
-data Parts { still: Tween, from: Icon, to: Icon }
-
-// How far a piece that stays still may be off, which is 0.1% of the diagonal of its icon's box.
-// That allows for two decimals on a 24-unit square. With more, a round piece that should turn with
-// the rest would often pass for the same.
-fn max_drift(from: Icon, to: Icon) -> F64 {
-  0.001 * max(Bounds.of(corners(from.pieces)).diagonal(), Bounds.of(corners(to.pieces)).diagonal())
-}
-
-fn set_aside(from: Icon, to: Icon) -> Parts {
-  var still = Tween { pieces: [] }
-  if from.pieces.is_empty() or to.pieces.is_empty() { return Parts { still, from, to } }
-
-  drift = max_drift(from, to)
-  var unmatched = from.pieces.map(piece => (piece, Place.of(distinct(piece))))
-  var moved = List<Piece>()
-  for piece in to.pieces {
-    if take_same(edit unmatched, distinct(piece), drift) is some(ends) {
-      still.pieces.append(ends.pieces)
-    } else {
-      moved.push(piece)
-    }
-  }
-
-  Parts {
-    still,
-    from: Icon { pieces: unmatched.map(((piece, _)) => piece) },
-    to: Icon { pieces: moved },
-  }
-}
-
-// Removes the first of `others` that's the same as a piece, and returns the tracks between them.
-fn take_same(edit others: List<(Piece, Place)>, piece: Piece, drift: F64) -> Tween? {
-  own = Place.of(piece)
-  for i in 0..others.size {
-    (other, place) = others[i]
-    slack = min(drift, rounding * max(own.size, place.size))
-    if not own.is_near(place, slack) { continue }
-
-    // A piece may have no size at all.
-    frame = Frame { center: own.center, radius: max(own.size, F64.smallest_normal()) }
-    var overlay = Overlay.new([distinct(other)], frame, [copy piece], frame)
-    ends = overlay.lay(Point { x: 1.0, y: 0.0 }, slack / frame.radius) else continue
-    _ = others.remove(i)
-    return ends
-  }
-
-  none
-}
-
-// Enough about a piece to tell it from most others, without comparing their corners.
-data Place { center: Point, box: Bounds, size: F64 }
-
-fn Place.of(piece: Piece) -> Place {
-  points = corners([piece])
-  box = Bounds.of(points)
-  Place { center: mean(points), box, size: box.diagonal() }
-}
-
-fn Place.is_near(self, other: Place, slack: F64) -> Bool {
-  (@center - other.center).max_abs_component() <= slack
-    and (@box.low - other.box.low).max_abs_component() <= slack
-    and (@box.high - other.box.high).max_abs_component() <= slack
 }

@@ -2,7 +2,7 @@
 //
 // Planning starts from this form, so nothing in it, not even a tie or a rounding error, can depend
 // on the direction or first point of a ring, or on the order of pieces and holes.
-import ./geometry { signed_area }
+import ./geometry { Bounds, signed_area }
 import ./shapes { Icon, Piece, Point, Ring }
 
 // In the result, outlines have a positive area and holes a negative one, and no point is listed
@@ -68,3 +68,29 @@ fn sorts_before(ring: [Point], first: Size, second: Size) -> Bool {
 }
 
 fn sort_key(ring: Ring) -> List<(F64, F64)> { ring.map(point => (point.x, point.y)) }
+
+// Drops each corner that only floating point tells from the one before. Turning would merge those
+// in some frames and not in others, which then wouldn't be copies of each other.
+pub fn distinct(piece: Piece) -> Piece {
+  Piece { outline: distinct_ring(piece.outline), holes: piece.holes.map(distinct_ring) }
+}
+
+fn distinct_ring(ring: Ring) -> Ring {
+  bounds = Bounds.of(ring)
+  noise = 1e-12 * max(bounds.low.max_abs_component(), bounds.high.max_abs_component())
+  var kept: Ring = [], previous = ring[ring.size - 1]
+  for point in ring {
+    if (point - previous).max_abs_component() > noise { kept.push(point) }
+    previous = point
+  }
+
+  if kept.is_empty() { [ring[0]] } else { kept }
+}
+
+// Returns a form of a piece that's the same in a frame as it is at the start of the next turn. That
+// turn is planned from the `distinct` corners of the canonical piece, and lists them its own way.
+pub fn plain_form(piece: Piece) -> Piece {
+  // Which of two close corners is dropped depends on the listing, so that's made canonical first.
+  // Dropping one can change which point or hole comes first, so it's made canonical again.
+  canonical_piece(distinct(canonical_piece(piece)))
+}

@@ -4,8 +4,8 @@
 // tolerance usually makes up for that. When it doesn't, the route opens by flattening the visible
 // shape's finest detail, which takes no new points and frees some for the rest of the way.
 import ./blend { blend }
-import ./bodies { Bodies, History, find_bodies, find_stills, plain_form }
-import ./canonical { canonical }
+import ./bodies { Bodies, History, find_bodies, find_stills }
+import ./canonical { canonical, plain_form }
 import ./geometry { Bounds }
 import ./shapes { Icon, Piece }
 import ./simplify { flatten, simplify }
