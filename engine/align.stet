@@ -14,10 +14,10 @@ import ./shapes { Point, Ring }
 import ./tween { Track }
 
 // Pairs up two canonical outlines, or two holes. A ring that crosses itself has lobes that run both
-// ways, so if it may be reversed, it goes whichever way has less travel.
-pub fn align_rings(from: Ring, to: Ring, may_reverse: Bool) -> List<Track> {
+// ways, so if the change `has_lobes`, it goes whichever way has less travel.
+pub fn align_rings(from: Ring, to: Ring, has_lobes: Bool) -> List<Track> {
   tracks = align(from, to)
-  if not may_reverse { return tracks }
+  if not has_lobes { return tracks }
 
   // A tie or a rounding error never reverses a ring.
   limit = travel_of(tracks) - 1e-10

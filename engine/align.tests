@@ -1,5 +1,5 @@
 import random
-import ./blend { blend }
+import ./blend { match_icons }
 import ./canonical { canonical }
 import ./samples { box, round, scribble, solid, tilted_polygon }
 import ./screen { crosses }
@@ -70,7 +70,8 @@ test "an outline that crosses itself runs whichever way has less travel, and no 
   (from, to) = (icons[0].pieces[0].outline, icons[1].pieces[0].outline)
   var least = model_least(from, to)
   if crosses(from, from) or crosses(to, to) { least = min(least, model_least(from.reversed(), to)) }
-  expect travel(blend(icons[0], icons[1], may_reverse: true).pieces[0].outline).is_near(least, 1e-9)
+  tween = match_icons(icons[0], icons[1]).blend(has_lobes: true)
+  expect travel(tween.pieces[0].outline).is_near(least, 1e-9)
 }
 
 test "halving the search loses nothing on larger rings" (seed: u64) {

@@ -1,4 +1,5 @@
-// Builds the movement from one icon to another.
+// Builds the movement from one icon to another, in two steps. A matching says which piece becomes
+// which, and blending it gives each point its track.
 import ./align { align_rings }
 import ./canonical { canonical }
 import ./cut { divide }
@@ -7,64 +8,78 @@ import ./pairing { footprints, groups, partners }
 import ./shapes { Icon, Piece }
 import ./tween { MovingPiece, Track, Tween, shrink_piece, shrink_ring }
 
-// The result starts with exactly the filled area of `from`, and ends with that of `to`.
-// `may_reverse` says whether a ring that crosses itself may run either way.
-pub fn blend(from: Icon, to: Icon, may_reverse: Bool = false) -> Tween {
-  blend_except(canonical(from).pieces, canonical(to).pieces, may_reverse, (_, _) => false)
-}
+// A move is none if it has been left out.
+pub type Matching { moves: List<Move?>, pub readonly one_to_one: List<Pair> }
 
-// Blends canonical pieces. Two that are paired one to one are first offered to `takes`, by their
-// positions, and are left out if it returns true.
-pub fn blend_except(
-  from: [Piece],
-  to: [Piece],
-  may_reverse: Bool,
-  takes: fn(Size, Size) -> Bool,
-) -> Tween {
-  // Splitting and growing are merging and shrinking, played backward.
-  if from.size >= to.size {
-    reduce(from, to, may_reverse, takes)
-  } else {
-    reduce(to, from, may_reverse, (i, j) => takes(j, i)).reversed()
+// The positions of two pieces that become each other whole, and of their move.
+pub type Pair { pub readonly from: Size, pub readonly to: Size, move: Size }
+
+// A piece becomes another that has as many holes or fewer, or shrinks away if `to` is none. Growing
+// and gaining holes are the same moves, played backward.
+data Move { from: Piece, to: Piece?, is_backward: Bool }
+
+fn Move.new(take from: Piece, take to: Piece?, is_backward: Bool) -> Move {
+  match take to {
+    some(end) if end.holes.size > from.holes.size => Move {
+      from: end,
+      to: from,
+      is_backward: not is_backward,
+    }
+    end => Move { from, to: end, is_backward }
   }
 }
 
-// Turns many pieces into as many or fewer. Those that are left over merge with a neighbor or
-// shrink.
-fn reduce(many: [Piece], few: [Piece], may_reverse: Bool, takes: fn(Size, Size) -> Bool) -> Tween {
-  var moves: List<MovingPiece?> = List.filled(many.size, none)
-  var is_taken = List.filled(many.size, false)
+pub fn Matching.empty() -> Matching { Matching { moves: [], one_to_one: [] } }
+
+pub fn match_icons(from: Icon, to: Icon) -> Matching {
+  match_pieces(canonical(from).pieces, canonical(to).pieces)
+}
+
+// Matches canonical pieces. Those that are left over merge with a neighbor or shrink, and splitting
+// and growing are that, played backward.
+pub fn match_pieces(take from: List<Piece>, take to: List<Piece>) -> Matching {
+  is_backward = from.size < to.size
+  (many, few) = if is_backward { (to, from) } else { (from, to) }
+  var ends: List<Piece?> = List.filled(many.size, none)
+  var one_to_one = List<Pair>()
   for host, group in groups(many, few) {
     // If the host can't be cut, the first of its group gets all of it.
     parts = divide(few[host], group.map(i => Bounds.of(many[i].outline))) else [few[host]]
-    if parts.size == 1 and takes(group[0], host) {
-      is_taken[group[0]] = true
-      continue
+    if parts.size == 1 {
+      (start, end) = if is_backward { (host, group[0]) } else { (group[0], host) }
+      one_to_one.push(Pair { from: start, to: end, move: group[0] })
     }
 
-    for at, part in parts {
-      moves[group[at]] = blend_pieces(many[group[at]], part, may_reverse)
-    }
+    for at, part in take parts { ends[group[at]] = part }
   }
 
+  var moves = List<Move?>()
+  for i, piece in take many { moves.push(Move.new(piece, ends[i].take(), is_backward)) }
+  Matching { moves, one_to_one }
+}
+
+// Leaves two pieces out of the blend. The others keep their partners.
+pub fn Matching.leave_out(edit self, pair: Pair) { @moves[pair.move] = none }
+
+// The result starts with exactly the filled area of the old pieces, and ends with that of the new.
+// With `has_lobes`, a ring that crosses itself may run either way.
+pub fn Matching.blend(self, has_lobes: Bool) -> Tween {
   var pieces = List<MovingPiece>()
-  for i, piece in many {
-    if not is_taken[i] { pieces.push(moves[i].take() else shrink_piece(piece)) }
+  for slot in @moves {
+    move = slot else continue
+    forward = match move.to {
+      some(end) => blend_pieces(move.from, end, has_lobes)
+      none => shrink_piece(move.from)
+    }
+
+    pieces.push(if move.is_backward { forward.reversed() } else { forward })
   }
 
   Tween { pieces }
 }
 
-fn blend_pieces(from: Piece, to: Piece, may_reverse: Bool) -> MovingPiece {
-  if from.holes.size >= to.holes.size {
-    reduce_holes(from, to, may_reverse)
-  } else {
-    reduce_holes(to, from, may_reverse).reversed()
-  }
-}
-
 // Turns a piece into one with as many holes or fewer. The holes that are left over close up.
-fn reduce_holes(from: Piece, to: Piece, may_reverse: Bool) -> MovingPiece {
+fn blend_pieces(from: Piece, to: Piece, has_lobes: Bool) -> MovingPiece {
   // A hole is judged by where its piece will carry it, and not by where it is now.
   (before, after) = (Bounds.of(from.outline), Bounds.of(to.outline))
   (carried, places) = footprints(
@@ -76,7 +91,7 @@ fn reduce_holes(from: Piece, to: Piece, may_reverse: Bool) -> MovingPiece {
   for i, partner in partners(carried, places) {
     holes.push(
       if partner is some(at) {
-        align_rings(from.holes[i], to.holes[at], may_reverse)
+        align_rings(from.holes[i], to.holes[at], has_lobes)
       } else {
         // A hole that ended outside the filled area would be drawn as a blot on its way there.
         shrink_ring(from.holes[i], filled_point_near(to, carried[i].bounds.center()))
@@ -84,5 +99,5 @@ fn reduce_holes(from: Piece, to: Piece, may_reverse: Bool) -> MovingPiece {
     )
   }
 
-  MovingPiece { outline: align_rings(from.outline, to.outline, may_reverse), holes }
+  MovingPiece { outline: align_rings(from.outline, to.outline, has_lobes), holes }
 }

@@ -1,5 +1,5 @@
 import random
-import ./samples { box, donut, doodle, pause, play, relisted, round, solid }
+import ./samples { blend, box, donut, doodle, pause, play, relisted, round, solid }
 import ./screen { is_inked, is_inside, looks_like }
 import ./shapes { Point, ring }
 

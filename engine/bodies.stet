@@ -1,5 +1,5 @@
 // Decides which pieces stay still, and which turn together.
-import ./blend { blend, blend_except }
+import ./blend { Matching, match_icons, match_pieces }
 import ./canonical { canonical_piece, distinct, piece_key, plain_form }
 import ./fit { turn_between }
 import ./pairing { closest_match, footprints }
@@ -11,13 +11,14 @@ import ./turn { Turn }
 import ./tween { Tween }
 
 // The pieces that stay still, those that turn, and the others. `from` and `to` are the others in
-// each icon, and `blend` is their movement, once the detail within the tolerance has been dropped.
+// each icon, and `matching` says which becomes which, once the detail within the tolerance has been
+// dropped.
 pub data Bodies {
   still: Tween = Tween { pieces: [] },
   turns: List<Turn> = [],
   from: Icon = Icon { pieces: [] },
   to: Icon = Icon { pieces: [] },
-  blend: Tween = Tween { pieces: [] },
+  matching: Matching = Matching.empty(),
 }
 
 // What a plan needs to know about a change, which the visible shape and the target don't show.
@@ -42,17 +43,15 @@ pub fn find_bodies(from: Icon, to: Icon, tolerance: F64, history: History) -> Bo
   if as_a_whole(from, to, parts, is_mid_turn) is some(turn) { return Bodies { turns: [turn] } }
 
   // A single piece has already been tried as one body.
-  if parts.from.pieces.size == 1 and parts.to.pieces.size == 1 {
-    return blended(parts, tolerance, history.has_lobes)
-  }
+  if parts.from.pieces.size == 1 and parts.to.pieces.size == 1 { return blended(parts, tolerance) }
 
   turns = take_resumed(edit parts, history.turning)
-  others = piece_by_piece(parts.from.pieces, parts.to.pieces, tolerance, history.has_lobes)
+  others = piece_by_piece(parts.from.pieces, parts.to.pieces, tolerance)
   Bodies { ..others, still: parts.still, turns: turns + others.turns }
 }
 
 // Does that job with turning off.
-pub fn find_stills(from: Icon, to: Icon, tolerance: F64, history: History) -> Bodies {
+pub fn find_stills(from: Icon, to: Icon, tolerance: F64) -> Bodies {
   claim result.turns.is_empty()
 
   var parts = set_aside(from, to)
@@ -67,14 +66,14 @@ pub fn find_stills(from: Icon, to: Icon, tolerance: F64, history: History) -> Bo
     if unmoved < parts.still.pieces.size { parts = Parts { still: Tween { pieces: [] }, from, to } }
   }
 
-  blended(parts, tolerance, history.has_lobes)
+  blended(parts, tolerance)
 }
 
-fn blended(parts: Parts, tolerance: F64, may_reverse: Bool) -> Bodies {
+fn blended(parts: Parts, tolerance: F64) -> Bodies {
   claim result.turns.is_empty()
 
-  others = blend(simplify(parts.from, tolerance), parts.to, may_reverse)
-  Bodies { still: parts.still, from: parts.from, to: parts.to, blend: others }
+  matching = match_icons(simplify(parts.from, tolerance), parts.to)
+  Bodies { still: parts.still, from: parts.from, to: parts.to, matching }
 }
 
 // Returns the turn of a whole icon, including the pieces that were set aside, if there are both
@@ -96,7 +95,7 @@ fn take_resumed(edit parts: Parts, turning: [Piece]) -> List<Turn> {
 }
 
 // Turns each piece that's paired, one to one, with a turned copy of itself.
-fn piece_by_piece(from: [Piece], to: [Piece], tolerance: F64, may_reverse: Bool) -> Bodies {
+fn piece_by_piece(from: [Piece], to: [Piece], tolerance: F64) -> Bodies {
   // Pieces are paired without their fine detail, as in any blend, but they turn with all of it.
   var simplified = List<(Size, Piece)>()
   (before, after) = footprints(from, to)
@@ -112,15 +111,16 @@ fn piece_by_piece(from: [Piece], to: [Piece], tolerance: F64, may_reverse: Bool)
 
   simplified = simplified.sorted_by(((_, piece)) => piece_key(piece))
   var turns = List<Turn>(), from_taken = Set<Size>(), to_taken = Set<Size>()
-  others = blend_except(simplified.map(((_, piece)) => piece), to, may_reverse, (at, j) => {
-    i = simplified[at].0
-    turns.push(turn_of(from[i..=i], to[j..=j]) else return false)
+  var matching = match_pieces(simplified.map(((_, piece)) => piece), to)
+  for pair in copy matching.one_to_one {
+    (i, j) = (simplified[pair.from].0, pair.to)
+    turns.push(turn_of(from[i..=i], to[j..=j]) else continue)
     from_taken.add(i)
     to_taken.add(j)
-    true
-  })
+    matching.leave_out(pair)
+  }
 
-  Bodies { turns, from: without(from, from_taken), to: without(to, to_taken), blend: others }
+  Bodies { turns, from: without(from, from_taken), to: without(to, to_taken), matching }
 }
 
 fn turn_of(from: [Piece], to: [Piece], is_mid_turn: Bool = false) -> Turn? {

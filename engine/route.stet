@@ -3,7 +3,7 @@
 // Every interruption adds the new icon's corners to those on the screen. Dropping what's within the
 // tolerance usually makes up for that. When it doesn't, the route opens by flattening the visible
 // shape's finest detail, which takes no new points and frees some for the rest of the way.
-import ./blend { blend }
+import ./blend { match_icons }
 import ./bodies { Bodies, History, find_bodies, find_stills }
 import ./canonical { canonical, plain_form }
 import ./geometry { Bounds }
@@ -118,14 +118,15 @@ pub fn plan(
   claim if result.opening is some(opening) { 1.0 / 1024.0 <= opening.share <= 0.5 }
 
   (start, end) = (canonical(visible), canonical(target))
-  Bodies { still, turns, from, to, blend: direct } = if may_turn {
+  Bodies { still, turns, from, to, matching } = if may_turn {
     find_bodies(start, end, tolerance, history)
   } else {
-    find_stills(start, end, tolerance, history)
+    find_stills(start, end, tolerance)
   }
 
   // What turns or stays still keeps all of its points, so the others have to make do with the rest.
   room = max_points - still.point_count() - turns.sum(turn => turn.ends.point_count())
+  direct = matching.blend(history.has_lobes)
   if direct.point_count() <= room { return Route { still, turns, main: direct } }
   if from.point_count() > room or to.point_count() > room {
     panic("turning or staying still adds no points")
@@ -136,7 +137,7 @@ pub fn plan(
 }
 
 // Returns the two parts of a route between icons that are too detailed to blend directly.
-fn detour(start: Icon, target: Icon, max_points: Int, may_reverse: Bool) -> (Opening, Tween) {
+fn detour(start: Icon, target: Icon, max_points: Int, has_lobes: Bool) -> (Opening, Tween) {
   proved require start.points() <= max_points and target.points() <= max_points
   claim result.0.tween.points() <= max_points and result.1.points() <= max_points
   claim 1.0 / 1024.0 <= result.0.share <= 0.5
@@ -149,7 +150,7 @@ fn detour(start: Icon, target: Icon, max_points: Int, may_reverse: Bool) -> (Ope
     if coarse.point_count() + target.point_count() > max_points { continue }
 
     // Cuts add points too, so this still may not fit.
-    main = blend(coarse, target, may_reverse)
+    main = match_icons(coarse, target).blend(has_lobes)
     if main.point_count() <= max_points {
       return (Opening { tween: flatten(start, size * share), share }, main)
     }

@@ -1,5 +1,5 @@
 import random
-import ./samples { donut, doodle, pause, play, relisted, round, solid }
+import ./samples { blend, donut, doodle, pause, play, relisted, round, solid }
 import ./screen { looks_like }
 
 test "with room to spare, a route is just a blend" {

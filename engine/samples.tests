@@ -1,7 +1,9 @@
-// Shapes for the other tests to use.
+// Shapes and movements for the other tests to use.
 import math { tau }
 import random
+import ./blend { match_icons }
 import ./shapes { Icon, Piece, Point, Ring, ring }
+import ./tween { Tween }
 
 pub fn box(left: F64, top: F64, right: F64, bottom: F64) -> Ring {
   ring([(left, top), (right, top), (right, bottom), (left, bottom)])
@@ -67,6 +69,9 @@ pub fn turned(icon: Icon, degrees: F64, scale: F64 = 1.0, shift: Point = Point.z
     Point { x: 12.0 + x * cos - y * sin, y: 12.0 + x * sin + y * cos } + shift
   })
 }
+
+// The movement between two icons when nothing turns, stays still or runs the other way.
+pub fn blend(from: Icon, to: Icon) -> Tween { match_icons(from, to).blend(has_lobes: false) }
 
 // A random convex ring.
 pub fn tilted_polygon(edit rng: random.Rng) -> Ring {

@@ -2,9 +2,10 @@
 import morph { Easing, Icon, Morph, Options, Piece, Point, ring }
 import random
 import ../demo/icons { check, grid, left, pause, play, right, stop, up }
-import ../engine/blend { blend }
 import ../engine/canonical { canonical, canonical_piece }
-import ../engine/samples { box, donut, doodle, relisted, round, solid, turned, with_each_point }
+import ../engine/samples {
+  blend, box, donut, doodle, relisted, round, solid, turned, with_each_point,
+}
 import ../engine/screen { all_points, spans }
 import ../engine/simplify { simplify }
 
