@@ -1,4 +1,4 @@
-// Decides which pieces stay still, and which turn together.
+// Decides which pieces turn, together or alone, and matches up the rest.
 import ./blend { Matching, match_icons, match_pieces }
 import ./canonical { canonical_piece, distinct, piece_key, plain_form }
 import ./fit { turn_between }
@@ -6,20 +6,12 @@ import ./pairing { closest_match, footprints }
 import ./resume { resume }
 import ./shapes { Icon, Piece }
 import ./simplify { simplify, simplify_piece }
-import ./stills { Parts, max_drift, set_aside }
-import ./turn { Turn }
-import ./tween { Tween }
+import ./stills { Parts, set_aside }
+import ./turn { LoneTurn, Turn }
 
-// The pieces that stay still, those that turn, and the others. `from` and `to` are the others in
-// each icon, and `matching` says which becomes which, once the detail within the tolerance has been
-// dropped.
-pub data Bodies {
-  still: Tween = Tween { pieces: [] },
-  turns: List<Turn> = [],
-  from: Icon = Icon { pieces: [] },
-  to: Icon = Icon { pieces: [] },
-  matching: Matching = Matching.empty(),
-}
+// `parts` has all the pieces that don't turn. `matching` says which of those that move becomes
+// which, once the detail within the tolerance has been dropped.
+pub data Bodies { turns: List<Turn>, parts: Parts, matching: Matching = Matching.empty() }
 
 // What a plan needs to know about a change, which the visible shape and the target don't show.
 pub data History {
@@ -32,48 +24,46 @@ pub data History {
   has_lobes: Bool = false,
 }
 
-// Both icons have to be canonical.
-pub fn find_bodies(from: Icon, to: Icon, tolerance: F64, history: History) -> Bodies {
+// Divides up two canonical icons when turning is on. What isn't still turns as one body if it can,
+// or else the whole icon does, or else pieces turn alone.
+pub fn bodies_with_turning(from: Icon, to: Icon, tolerance: F64, history: History) -> Bodies {
   var parts = set_aside(from, to)
   is_mid_turn = not history.turning.is_empty()
   if turn_of(parts.from.pieces, parts.to.pieces, is_mid_turn) is some(turn) {
-    return Bodies { still: parts.still, turns: [turn] }
+    return Bodies { turns: [turn], parts: Parts { still: parts.still } }
   }
 
-  if as_a_whole(from, to, parts, is_mid_turn) is some(turn) { return Bodies { turns: [turn] } }
+  if as_a_whole(from, to, parts, is_mid_turn) is some(turn) {
+    return Bodies { turns: [turn], parts: Parts {} }
+  }
 
   // A single piece has already been tried as one body.
-  if parts.from.pieces.size == 1 and parts.to.pieces.size == 1 { return blended(parts, tolerance) }
+  if parts.from.pieces.size == 1 and parts.to.pieces.size == 1 { return unturned(parts, tolerance) }
 
-  turns = take_resumed(edit parts, history.turning)
-  others = piece_by_piece(parts.from.pieces, parts.to.pieces, tolerance)
-  Bodies { ..others, still: parts.still, turns: turns + others.turns }
+  resumed = take_out(edit parts, resumed_turns(parts, history.turning))
+  (found, matching) = piece_by_piece(parts.from.pieces, parts.to.pieces, tolerance)
+  turns = resumed + take_out(edit parts, found)
+  Bodies { turns, parts, matching }
 }
 
-// Does that job with turning off.
-pub fn find_stills(from: Icon, to: Icon, tolerance: F64) -> Bodies {
+// Divides up two canonical icons when turning is off. Pieces that are in both stay still, unless
+// the whole icon slides or turns and they only happen to land where others were.
+pub fn bodies_without_turning(from: Icon, to: Icon, tolerance: F64) -> Bodies {
   claim result.turns.is_empty()
 
-  var parts = set_aside(from, to)
-
-  // If the whole icon slides or turns, a piece may only happen to land where another was.
-  if as_a_whole(from, to, parts) is some(turn) {
-    drift = max_drift(from, to)
-    unmoved = turn.ends.pieces.count(piece => {
-      piece.outline.all(track => (track.to - track.from).length() <= drift)
-    })
-
-    if unmoved < parts.still.pieces.size { parts = Parts { still: Tween { pieces: [] }, from, to } }
+  parts = set_aside(from, to)
+  if as_a_whole(from, to, parts) is some(turn) and parts.is_disturbed_by(turn.ends, from, to) {
+    return unturned(Parts { from, to }, tolerance)
   }
 
-  blended(parts, tolerance)
+  unturned(parts, tolerance)
 }
 
-fn blended(parts: Parts, tolerance: F64) -> Bodies {
+fn unturned(take parts: Parts, tolerance: F64) -> Bodies {
   claim result.turns.is_empty()
 
   matching = match_icons(simplify(parts.from, tolerance), parts.to)
-  Bodies { still: parts.still, from: parts.from, to: parts.to, matching }
+  Bodies { turns: [], parts, matching }
 }
 
 // Returns the turn of a whole icon, including the pieces that were set aside, if there are both
@@ -83,20 +73,35 @@ fn as_a_whole(from: Icon, to: Icon, parts: Parts, is_mid_turn: Bool = false) -> 
   turn_of(from.pieces, to.pieces, is_mid_turn)
 }
 
-// Takes out the pieces that go on turning, along with their copies, and returns their turns.
-fn take_resumed(edit parts: Parts, turning: [Piece]) -> List<Turn> {
+// Returns the turns of the pieces in mid-turn that have copies to go on to.
+fn resumed_turns(parts: Parts, turning: [Piece]) -> List<LoneTurn> {
   if turning.is_empty() { return [] }
   (from, to) = (parts.from.pieces, parts.to.pieces)
   rows = List.filled_by(from.size, i => Size(i)).filter(i => turning.has(plain_form(from[i])))
-  pairs = resume(rows.map(i => distinct(from[i])), to.map(distinct))
-  parts.from = without(from, Set.of(pairs.map(pair => rows[pair.from])))
-  parts.to = without(to, Set.of(pairs.map(pair => pair.to)))
-  pairs.map(pair => pair.turn)
+  var found = resume(rows.map(i => distinct(from[i])), to.map(distinct))
+  for edit lone in found { lone.from = rows[lone.from] }
+  found
 }
 
-// Turns each piece that's paired, one to one, with a turned copy of itself.
-fn piece_by_piece(from: [Piece], to: [Piece], tolerance: F64) -> Bodies {
+// Returns the turn of each piece that's paired, one to one, with a turned copy of itself, and the
+// matching of the others.
+fn piece_by_piece(from: [Piece], to: [Piece], tolerance: F64) -> (List<LoneTurn>, Matching) {
   // Pieces are paired without their fine detail, as in any blend, but they turn with all of it.
+  simplified = without_detail(from, to, tolerance)
+  var matching = match_pieces(simplified.map(((_, piece)) => piece), to)
+  var found = List<LoneTurn>()
+  for pair in copy matching.one_to_one {
+    (i, j) = (simplified[pair.from].0, pair.to)
+    turn = turn_of(from[i..=i], to[j..=j]) else continue
+    found.push(LoneTurn { from: i, to: j, turn })
+    matching.leave_out(pair)
+  }
+
+  (found, matching)
+}
+
+// Returns the simplified pieces of `from` in canonical order, each with the position that it had.
+fn without_detail(from: [Piece], to: [Piece], tolerance: F64) -> List<(Size, Piece)> {
   var simplified = List<(Size, Piece)>()
   (before, after) = footprints(from, to)
   for i, piece in from {
@@ -109,23 +114,22 @@ fn piece_by_piece(from: [Piece], to: [Piece], tolerance: F64) -> Bodies {
     }
   }
 
-  simplified = simplified.sorted_by(((_, piece)) => piece_key(piece))
-  var turns = List<Turn>(), from_taken = Set<Size>(), to_taken = Set<Size>()
-  var matching = match_pieces(simplified.map(((_, piece)) => piece), to)
-  for pair in copy matching.one_to_one {
-    (i, j) = (simplified[pair.from].0, pair.to)
-    turns.push(turn_of(from[i..=i], to[j..=j]) else continue)
-    from_taken.add(i)
-    to_taken.add(j)
-    matching.leave_out(pair)
-  }
-
-  Bodies { turns, from: without(from, from_taken), to: without(to, to_taken), matching }
+  simplified.sorted_by(((_, piece)) => piece_key(piece))
 }
 
 fn turn_of(from: [Piece], to: [Piece], is_mid_turn: Bool = false) -> Turn? {
   if from.size != to.size { return none }
   turn_between(from.map(distinct), to.map(distinct), is_mid_turn)
+}
+
+// Takes out the pieces that turn alone, along with their copies, and returns their turns.
+fn take_out(edit parts: Parts, take found: List<LoneTurn>) -> List<Turn> {
+  if found.is_empty() { return [] }
+  parts.from = without(parts.from.pieces, Set.of(found.map(lone => lone.from)))
+  parts.to = without(parts.to.pieces, Set.of(found.map(lone => lone.to)))
+  var turns = List<Turn>()
+  for lone in take found { turns.push(lone.turn) }
+  turns
 }
 
 fn without(pieces: [Piece], taken: Set<Size>) -> Icon {

@@ -8,24 +8,21 @@ import ./fit { slack, spin_between, turn_between }
 import ./geometry { Bounds }
 import ./overlay { Frame, Shift, corners }
 import ./shapes { Piece, Point }
-import ./turn { Turn }
-
-// One piece's turn to another, with their positions.
-pub data Resumed { from: Size, to: Size, turn: Turn }
+import ./turn { LoneTurn }
 
 // Gives each of `from` a turned copy of its own among `to`, if there are enough. Both are
 // canonical.
-pub fn resume(from: [Piece], to: [Piece]) -> List<Resumed> {
+pub fn resume(from: [Piece], to: [Piece]) -> List<LoneTurn> {
   if from.is_empty() { return [] }
   (before, after) = (from.map(Glance.of), to.map(Glance.of))
   var costs = before.map(own => after.map(other => cost(try own, try other)))
   loop {
     chosen = cheapest_pairs(costs, to.size)
-    var found = List<Resumed>(), doubted_rows = Set<Size>(), doubted_columns = Set<Size>()
+    var found = List<LoneTurn>(), doubted_rows = Set<Size>(), doubted_columns = Set<Size>()
     for i, choice in chosen {
       j = choice else continue
       if turn_between(from[i..=i], to[j..=j], is_mid_turn: true) is some(turn) {
-        found.push(Resumed { from: i, to: j, turn })
+        found.push(LoneTurn { from: i, to: j, turn })
       } else {
         doubted_rows.add(i)
         doubted_columns.add(j)

@@ -4,11 +4,12 @@
 // tolerance usually makes up for that. When it doesn't, the route opens by flattening the visible
 // shape's finest detail, which takes no new points and frees some for the rest of the way.
 import ./blend { match_icons }
-import ./bodies { Bodies, History, find_bodies, find_stills }
+import ./bodies { Bodies, History, bodies_with_turning, bodies_without_turning }
 import ./canonical { canonical, plain_form }
 import ./geometry { Bounds }
 import ./shapes { Icon, Piece }
 import ./simplify { flatten, simplify }
+import ./stills { Parts }
 import ./turn { Turn }
 import ./tween { Tween, shrink_piece }
 
@@ -118,10 +119,10 @@ pub fn plan(
   claim if result.opening is some(opening) { 1.0 / 1024.0 <= opening.share <= 0.5 }
 
   (start, end) = (canonical(visible), canonical(target))
-  Bodies { still, turns, from, to, matching } = if may_turn {
-    find_bodies(start, end, tolerance, history)
+  Bodies { turns, parts: Parts { still, from, to }, matching } = if may_turn {
+    bodies_with_turning(start, end, tolerance, history)
   } else {
-    find_stills(start, end, tolerance)
+    bodies_without_turning(start, end, tolerance)
   }
 
   // What turns or stays still keeps all of its points, so the others have to make do with the rest.

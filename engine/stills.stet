@@ -7,7 +7,11 @@ import ./shapes { Icon, Piece, Point }
 import ./tween { Tween }
 
 // The pieces that stay still, and what's left of each icon.
-pub data Parts { still: Tween, from: Icon, to: Icon }
+pub data Parts {
+  still: Tween = Tween { pieces: [] },
+  from: Icon = Icon { pieces: [] },
+  to: Icon = Icon { pieces: [] },
+}
 
 // Both icons have to be canonical.
 pub fn set_aside(from: Icon, to: Icon) -> Parts {
@@ -32,10 +36,21 @@ pub fn set_aside(from: Icon, to: Icon) -> Parts {
   }
 }
 
+// Says whether a movement of one whole icon onto the other leaves fewer pieces in place than were
+// set aside.
+pub fn Parts.is_disturbed_by(self, whole: Tween, from: Icon, to: Icon) -> Bool {
+  drift = max_drift(from, to)
+  unmoved = whole.pieces.count(piece => {
+    piece.outline.all(track => (track.to - track.from).length() <= drift)
+  })
+
+  unmoved < @still.pieces.size
+}
+
 // How far a piece that stays still may be off, which is 0.1% of the diagonal of its icon's box.
 // That allows for two decimals on a 24-unit square. With more, a round piece that should turn with
 // the rest would often pass for the same.
-pub fn max_drift(from: Icon, to: Icon) -> F64 {
+fn max_drift(from: Icon, to: Icon) -> F64 {
   0.001 * max(Bounds.of(corners(from.pieces)).diagonal(), Bounds.of(corners(to.pieces)).diagonal())
 }
 

@@ -6,6 +6,9 @@ import ./tween { MovingPiece, Track, Tween }
 // With no angle, the corners move in straight lines.
 pub data Turn { ends: Tween, pivot: Point = Point.zero(), angle: F64 = 0.0 }
 
+// One piece's turn to another, with their positions.
+pub data LoneTurn { from: Size, to: Size, turn: Turn }
+
 pub fn Turn.reversed(self) -> Turn {
   Turn { ends: @ends.reversed(), pivot: @pivot, angle: -@angle }
 }
