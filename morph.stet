@@ -8,9 +8,8 @@
 
 pub module
 
-import ./engine/bodies { History }
 import ./engine/canonical { is_same_icon }
-import ./engine/crossing { has_lobes }
+import ./engine/history { History }
 import ./engine/route { Route, plan }
 import ./engine/shapes
 
@@ -71,6 +70,11 @@ type Change {
   unfinished: Duration,
 }
 
+// Returns the fraction of an unfinished change's time that has passed, which is 0 until it starts.
+fn Change.elapsed(self, now: Duration) -> F64 {
+  if now <= @start { 0.0 } else { (now - @start).float_seconds() / @duration.float_seconds() }
+}
+
 // Starts at rest on an icon.
 pub fn Morph.new(take icon: Icon, options: Options = Options {}) -> Morph fails Problem {
   claim fails == ((old icon).problem(options.max_points) is not none)
@@ -122,11 +126,7 @@ pub fn Morph.go_to(edit self, icon: Icon, now: Duration) fails Problem {
     // Only interruptions pile up points, so an icon that's at rest keeps all of its corners.
     tolerance = if @is_moving(now) { @options.tolerance } else { 0.0 }
     origin = @at(now)
-    history = History {
-      turning: @turning_at(now),
-      has_lobes: @has_lobes_at(now) or has_lobes(icon),
-    }
-
+    history = @history_at(now).toward(icon)
     route = plan(origin, icon, tolerance, @options.max_points, @options.turning, history)
     @change = Change {
       start: now,
@@ -142,22 +142,14 @@ pub fn Morph.go_to(edit self, icon: Icon, now: Duration) fails Problem {
   @target = icon
 }
 
-// Returns the visible pieces that are in mid-turn.
-fn Morph.turning_at(self, now: Duration) -> List<Piece> {
-  change = @change else return []
-  if not @is_moving(now) { return [] }
-  if now <= change.start { return change.route.turning_at(0.0, change.history.turning) }
-  elapsed = (now - change.start).float_seconds() / change.duration.float_seconds()
-  change.route.turning_at(@options.easing.apply(elapsed), change.history.turning)
-}
-
-// Says whether the visible shape comes from an icon with a ring that crosses itself.
-fn Morph.has_lobes_at(self, now: Duration) -> Bool {
+// Returns how the shape that's visible at `now` has come about.
+fn Morph.history_at(self, now: Duration) -> History {
   if @change is some(change) and @is_moving(now) {
-    change.history.has_lobes
-  } else {
-    has_lobes(@target)
+    fraction = @options.easing.apply(change.elapsed(now))
+    return change.history.at(fraction, change.route.turns, change.route.still)
   }
+
+  History.at_rest(@target)
 }
 
 spec fn Morph.is_taken_back(self, icon: Icon, now: Duration) -> Bool {
@@ -183,12 +175,10 @@ fn Morph.time_needed(self, now: Duration) -> Duration {
   change = @change else return 0s
   if not @is_moving(now) { return 0s }
   remaining = change.duration - (now - change.start)
-  if now <= change.start { return remaining }
 
   // Smooth easing starts slowly, so the icon may be behind the clock. Without that lag, a burst of
   // clicks would use up the time and leave nearly all of the way.
-  seconds = change.duration.float_seconds()
-  elapsed = (now - change.start).float_seconds() / seconds
+  (seconds, elapsed) = (change.duration.float_seconds(), change.elapsed(now))
   behind = elapsed - @options.easing.apply(elapsed)
   lag = Duration.from_float_seconds(seconds * behind) else panic("a lag is part of a duration")
   remaining + max(lag, 0s)
@@ -212,8 +202,7 @@ pub fn Morph.at(self, now: Duration) -> Icon {
 
   if @change is some(change) and @is_moving(now) {
     if now <= change.start { return change.origin }
-    elapsed = (now - change.start).float_seconds() / change.duration.float_seconds()
-    return change.route.at(@options.easing.apply(elapsed))
+    return change.route.at(@options.easing.apply(change.elapsed(now)))
   }
 
   @target

@@ -1,7 +1,8 @@
 // Decides which pieces turn, together or alone, and matches up the rest.
 import ./blend { Matching, match_icons, match_pieces }
-import ./canonical { canonical_piece, distinct, piece_key, plain_form }
+import ./canonical { canonical_piece, distinct, piece_key }
 import ./fit { turn_between }
+import ./history { History }
 import ./pairing { closest_match, footprints }
 import ./resume { resume }
 import ./shapes { Icon, Piece }
@@ -13,22 +14,11 @@ import ./turn { LoneTurn, Turn }
 // which, once the detail within the tolerance has been dropped.
 pub data Bodies { turns: List<Turn>, parts: Parts, matching: Matching = Matching.empty() }
 
-// What a plan needs to know about a change, which the visible shape and the target don't show.
-pub data History {
-  // The visible pieces that are in mid-turn, each in its `plain_form`.
-  turning: List<Piece> = [],
-
-  // Whether the target, or an icon that the visible shape came from, has a ring that crosses
-  // itself. A frame between other icons can cross itself too, but reversing it would turn it inside
-  // out.
-  has_lobes: Bool = false,
-}
-
 // Divides up two canonical icons when turning is on. What isn't still turns as one body if it can,
 // or else the whole icon does, or else pieces turn alone.
 pub fn bodies_with_turning(from: Icon, to: Icon, tolerance: F64, history: History) -> Bodies {
   var parts = set_aside(from, to)
-  is_mid_turn = not history.turning.is_empty()
+  is_mid_turn = history.is_mid_turn()
   if turn_of(parts.from.pieces, parts.to.pieces, is_mid_turn) is some(turn) {
     return Bodies { turns: [turn], parts: Parts { still: parts.still } }
   }
@@ -40,7 +30,7 @@ pub fn bodies_with_turning(from: Icon, to: Icon, tolerance: F64, history: Histor
   // A single piece has already been tried as one body.
   if parts.from.pieces.size == 1 and parts.to.pieces.size == 1 { return unturned(parts, tolerance) }
 
-  resumed = take_out(edit parts, resumed_turns(parts, history.turning))
+  resumed = take_out(edit parts, resumed_turns(parts, history))
   (found, matching) = piece_by_piece(parts.from.pieces, parts.to.pieces, tolerance)
   turns = resumed + take_out(edit parts, found)
   Bodies { turns, parts, matching }
@@ -74,10 +64,10 @@ fn as_a_whole(from: Icon, to: Icon, parts: Parts, is_mid_turn: Bool = false) -> 
 }
 
 // Returns the turns of the pieces in mid-turn that have copies to go on to.
-fn resumed_turns(parts: Parts, turning: [Piece]) -> List<LoneTurn> {
-  if turning.is_empty() { return [] }
+fn resumed_turns(parts: Parts, history: History) -> List<LoneTurn> {
+  if not history.is_mid_turn() { return [] }
   (from, to) = (parts.from.pieces, parts.to.pieces)
-  rows = List.filled_by(from.size, i => Size(i)).filter(i => turning.has(plain_form(from[i])))
+  rows = List.filled_by(from.size, i => Size(i)).filter(i => history.has_in_mid_turn(from[i]))
   var found = resume(rows.map(i => distinct(from[i])), to.map(distinct))
   for edit lone in found { lone.from = rows[lone.from] }
   found

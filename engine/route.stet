@@ -4,10 +4,11 @@
 // tolerance usually makes up for that. When it doesn't, the route opens by flattening the visible
 // shape's finest detail, which takes no new points and frees some for the rest of the way.
 import ./blend { match_icons }
-import ./bodies { Bodies, History, bodies_with_turning, bodies_without_turning }
-import ./canonical { canonical, plain_form }
+import ./bodies { Bodies, bodies_with_turning, bodies_without_turning }
+import ./canonical { canonical }
 import ./geometry { Bounds }
-import ./shapes { Icon, Piece }
+import ./history { History }
+import ./shapes { Icon }
 import ./simplify { flatten, simplify }
 import ./stills { Parts }
 import ./turn { Turn }
@@ -49,28 +50,6 @@ pub fn Route.at(self, fraction: F64) -> Icon {
   icon
 }
 
-// Returns the pieces that are in mid-turn at a fraction of the way. `earlier` has those that
-// already were at the start, which still count if they need no angle on this route.
-pub fn Route.turning_at(self, fraction: F64, earlier: [Piece]) -> List<Piece> {
-  var found = if fraction == 0.0 { copy earlier } else { List<Piece>() }
-  for turn in @turns + [Turn { ends: @still }] {
-    if turn.angle == 0.0 and earlier.is_empty() { continue }
-    starts = turn.ends.at(0.0).pieces
-    for i, piece in turn.at(fraction).pieces {
-      if turn.angle == 0.0 and not earlier.has(plain_form(starts[i])) { continue }
-
-      // The first frame is what was visible, without the rounding that a pose adds.
-      if fraction == 0.0 {
-        found.push_unique(plain_form(starts[i]))
-      } else {
-        found.push(plain_form(piece))
-      }
-    }
-  }
-
-  found
-}
-
 // Returns the pieces that neither turn nor stay still.
 fn Route.others_at(self, fraction: F64) -> Icon {
   // Each part is played from its start to its end at one pace, within its own share of the way.
@@ -103,23 +82,24 @@ pub proof fn progress_is_steady(start: F64, end: F64, a: F64, b: F64) {
 // The detail that's flattened starts at 2^-10 of the shape's size, and doubles until there's room.
 const finest_level = 10
 
+// `turning` is the caller's option, which says whether anything may turn.
 pub fn plan(
   visible: Icon,
   target: Icon,
   tolerance: F64,
   max_points: Int,
-  may_turn: Bool,
-  history: History = History {},
+  turning: Bool,
+  history: History,
 ) -> Route {
   proved require visible.points() <= max_points and target.points() <= max_points
   claim result.fits(max_points)
-  claim may_turn or result.turns.is_empty()
+  claim turning or result.turns.is_empty()
 
   // Neither part has to be played in an instant.
   claim if result.opening is some(opening) { 1.0 / 1024.0 <= opening.share <= 0.5 }
 
   (start, end) = (canonical(visible), canonical(target))
-  Bodies { turns, parts: Parts { still, from, to }, matching } = if may_turn {
+  Bodies { turns, parts: Parts { still, from, to }, matching } = if turning {
     bodies_with_turning(start, end, tolerance, history)
   } else {
     bodies_without_turning(start, end, tolerance)
