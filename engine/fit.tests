@@ -1,8 +1,9 @@
 import random
 import ./canonical { canonical }
+import ./geometry { Bounds }
 import ./samples { box, doodle, left_arrow, relisted, round, solid, turned, with_each_point }
 import ./screen { all_points, longest_move }
-import ./shapes { Icon, ring }
+import ./shapes { Icon, Point, ring }
 
 fn turn_of(from: Icon, to: Icon) -> Turn? {
   turn_between(canonical(from).pieces, canonical(to).pieces)

@@ -4,7 +4,8 @@
 // `turn_between` about every pair would be slow, so a glance at the outlines proposes pairs, and it
 // checks those.
 import graph
-import ./fit { slack, spin_between, turn_between }
+import ./comparison { slack, spin_between }
+import ./fit { turn_between }
 import ./geometry { Bounds }
 import ./overlay { Frame, Shift, corners }
 import ./shapes { Piece, Point }

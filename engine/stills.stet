@@ -1,6 +1,6 @@
 // Finds the pieces that are the same, and in the same place, in two icons.
 import ./canonical { distinct }
-import ./fit { rounding }
+import ./comparison { rounding }
 import ./geometry { Bounds }
 import ./overlay { Frame, Overlay, corners, mean }
 import ./shapes { Icon, Piece, Point }
