@@ -3,7 +3,7 @@
 // The shapes are laid center on center. One shape's outermost corner then has to land on a corner
 // of the other, and each such corner gives an angle and a scale to try.
 import ./geometry { Bounds }
-import ./overlay { Frame, Overlay, corners }
+import ./overlay { Overlay, Ruler, corners }
 import ./shapes { Piece, Point }
 import ./tween { Track, Tween }
 import ./turn { Turn }
@@ -30,7 +30,7 @@ pub fn Comparison.new(from: [Piece], to: [Piece]) -> Comparison? {
   (before, after) = (try Shape.of(from), try Shape.of(to))
   guesses = guesses_for(before, after, slack)
   if guesses.is_empty() { return none }
-  overlay = Overlay.new(from, before.frame, to, after.frame)
+  overlay = Overlay.new(from, before.ruler, to, after.ruler)
   Comparison { before, after, overlay, guesses }
 }
 
@@ -62,8 +62,8 @@ fn Comparison.least_squares(self, take ends: Tween) -> Fit {
   tracks = ends.pieces
     .flat_map(piece => piece.outline + piece.holes.flat_map(hole => hole))
     .map(track => Track {
-      from: @before.frame.measure(track.from),
-      to: @after.frame.measure(track.to),
+      from: @before.ruler.measure(track.from),
+      to: @after.ruler.measure(track.to),
     })
 
   var total = Point.zero()
@@ -86,11 +86,11 @@ pub fn Fit.needs_no_angle(self) -> Bool { @angle().abs() <= max(rounding, @miss)
 // Returns the movement that a fit calls for.
 pub fn Comparison.turn_for(self, take fit: Fit) -> Turn {
   if fit.needs_no_angle() { return Turn { ends: fit.ends } }
-  Turn { pivot: pivot(@before.frame, @after.frame, fit.spin), angle: fit.angle(), ends: fit.ends }
+  Turn { pivot: pivot(@before.ruler, @after.ruler, fit.spin), angle: fit.angle(), ends: fit.ends }
 }
 
 // Returns the point that the rotation, the scaling and the shift together leave in place.
-fn pivot(before: Frame, after: Frame, spin: Point) -> Point {
+fn pivot(before: Ruler, after: Ruler, spin: Point) -> Point {
   // The ratio of the two radii could overflow, so each is divided by the larger.
   larger = max(before.radius, after.radius)
   unit = Point { x: before.radius / larger, y: 0.0 }
@@ -99,13 +99,13 @@ fn pivot(before: Frame, after: Frame, spin: Point) -> Point {
     + (after.center - before.center).rotate(spin_between(change, unit) / change.length_squared())
 }
 
-// A shape's corners and the diagonal of their box, measured by its frame.
-data Shape { frame: Frame, corners: List<Point>, diagonal: F64 }
+// A shape's corners and the diagonal of their box, measured by its ruler.
+data Shape { ruler: Ruler, corners: List<Point>, diagonal: F64 }
 
 fn Shape.of(pieces: [Piece]) -> Shape? {
-  frame = try Frame.of(pieces)
-  measured = corners(pieces).map(point => frame.measure(point))
-  Shape { frame, diagonal: Bounds.of(measured).diagonal(), corners: measured }
+  ruler = try Ruler.of(pieces)
+  measured = corners(pieces).map(point => ruler.measure(point))
+  Shape { ruler, diagonal: Bounds.of(measured).diagonal(), corners: measured }
 }
 
 // That the corner at `to` in the new shape comes from the one at `from` in the old. `back` turns

@@ -1,6 +1,6 @@
 // Cuts a piece into parts that together fill exactly the same area.
 import ./canonical { canonical_piece }
-import ./geometry { Bounds, crossing }
+import ./geometry { Bounds, point_at_x }
 import ./shapes { Piece, Point, Ring }
 
 // Cuts a canonical piece into a canonical part for each of `places`, arranged as they are. Returns
@@ -115,7 +115,7 @@ fn cut_at(piece: Piece, x: F64) -> (Piece, Piece)? {
   for ring in piece.rings() {
     // Cutting along an edge would leave a spike of no width, which would swell as it moved.
     if has_edge_on_line(ring, x) { return none }
-    arcs = arcs_between_crossings(ring, x)
+    arcs = arcs_beside_line(ring, x)
     if arcs.is_empty() {
       if ring[0].x < x { left.holes.push(ring) } else { right.holes.push(ring) }
     }
@@ -138,11 +138,11 @@ fn has_edge_on_line(ring: Ring, x: F64) -> Bool {
 
 // Breaks a ring wherever it crosses a vertical line. Each arc begins and ends on the line, and has
 // at least one corner in between. A ring that doesn't cross the line has no arcs.
-fn arcs_between_crossings(ring: Ring, x: F64) -> List<List<Point>> {
+fn arcs_beside_line(ring: Ring, x: F64) -> List<List<Point>> {
   var arcs = List<List<Point>>(), open = List<Point>()
   for i, corner in ring {
     open.push(corner)
-    point = crossing(corner, ring[(i + 1) % ring.size], x) else continue
+    point = point_at_x(corner, ring[(i + 1) % ring.size], x) else continue
     open.push(point)
     arcs.push(replace(edit open, [point]))
   }

@@ -81,7 +81,7 @@ pub fn distance_to_edge(point: Point, start: Point, end: Point) -> F64 {
 
 // Returns where an edge crosses the vertical line at `x`. A point on the line counts as being to
 // its right, so that a ring always crosses an even number of times.
-pub fn crossing(start: Point, end: Point, x: F64) -> Point? {
+pub fn point_at_x(start: Point, end: Point, x: F64) -> Point? {
   if (start.x < x) == (end.x < x) { return none }
   Point { x, y: on_edge(start, end, (x - start.x) / (end.x - start.x)).y }
 }
@@ -99,7 +99,7 @@ pub fn filled_point_near(piece: Piece, wanted: Point) -> Point {
 
   var candidates = List<Point>()
   for x in [wanted.x] + lines {
-    for span in crossing_heights(piece, x).chunks(2) {
+    for span in heights_at_x(piece, x).chunks(2) {
       margin = (span[1] - span[0]) / 4.0
       candidates.push(Point { x, y: min(max(wanted.y, span[0] + margin), span[1] - margin) })
     }
@@ -110,7 +110,7 @@ pub fn filled_point_near(piece: Piece, wanted: Point) -> Point {
 
 // Returns the distance from a point to a piece's filled area, which is 0 inside it.
 pub fn gap_to_piece(point: Point, piece: Piece) -> F64 {
-  if crossing_heights(piece, point.x).count(y => y < point.y) % 2 == 1 { return 0.0 }
+  if heights_at_x(piece, point.x).count(y => y < point.y) % 2 == 1 { return 0.0 }
   gap_to_edges(point, piece)
 }
 
@@ -127,11 +127,11 @@ pub fn gap_to_edges(point: Point, piece: Piece) -> F64 {
 }
 
 // Returns the y of each place where a piece's edges cross the vertical line at `x`, in order.
-fn crossing_heights(piece: Piece, x: F64) -> List<F64> {
+fn heights_at_x(piece: Piece, x: F64) -> List<F64> {
   var heights = List<F64>()
   for ring in piece.rings() {
     for i, start in ring {
-      if crossing(start, ring[(i + 1) % ring.size], x) is some(point) { heights.push(point.y) }
+      if point_at_x(start, ring[(i + 1) % ring.size], x) is some(point) { heights.push(point.y) }
     }
   }
 

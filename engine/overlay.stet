@@ -4,20 +4,21 @@ import ./shapes { Piece, Point, Ring }
 import ./tween { MovingPiece, Track, Tween }
 
 // The center and the unit that a shape is measured by, so that its place and size don't matter.
-pub data Frame { center: Point, radius: F64 }
+pub data Ruler { center: Point, radius: F64 }
 
 // The center is the mean of the corners, which doesn't depend on which will land on which. Returns
 // none if the corners are all in one place.
-pub fn Frame.of(pieces: [Piece]) -> Frame? {
+pub fn Ruler.of(pieces: [Piece]) -> Ruler? {
   points = corners(pieces)
   if points.is_empty() { return none }
   center = mean(points)
   radius = try points.map(point => (point.x - center.x).hypot(point.y - center.y)).max()
-  if radius == 0.0 { none } else { Frame { center, radius } }
+  if radius == 0.0 { none } else { Ruler { center, radius } }
 }
 
-pub fn Frame.measure(self, point: Point) -> Point { (point - @center) / @radius }
+pub fn Ruler.measure(self, point: Point) -> Point { (point - @center) / @radius }
 
+// Returns every point of every outline and hole.
 pub fn corners(pieces: [Piece]) -> List<Point> {
   var points = List<Point>()
   for piece in pieces {
@@ -52,14 +53,14 @@ data Loop {
   hole_count: Size?,
 }
 
-fn loops(pieces: [Piece], frame: Frame) -> List<Loop> {
+fn loops(pieces: [Piece], ruler: Ruler) -> List<Loop> {
   var found = List<Loop>(), first: Size = 0
   for piece in pieces {
     outline = found.size
     for i in 0..=piece.holes.size {
       supplied = if i == 0 { piece.outline } else { piece.holes[i - 1] }
       hole_count = if i == 0 { some(piece.holes.size) } else { none }
-      measured = supplied.map(point => frame.measure(point))
+      measured = supplied.map(point => ruler.measure(point))
       found.push(Loop { supplied, center: mean(measured), measured, first, outline, hole_count })
       first += supplied.size
     }
@@ -78,10 +79,10 @@ pub type Overlay {
   suspect: Size = 0,
 }
 
-pub fn Overlay.new(from: [Piece], from_frame: Frame, to: [Piece], to_frame: Frame) -> Overlay {
+pub fn Overlay.new(from: [Piece], from_ruler: Ruler, to: [Piece], to_ruler: Ruler) -> Overlay {
   require from.size == to.size
 
-  (before, after) = (loops(from, from_frame), loops(to, to_frame))
+  (before, after) = (loops(from, from_ruler), loops(to, to_ruler))
   from_centers = before.map(own => own.center)
   rim = Rim.new(after.map(own => own.center), from_centers)
   Overlay { from: before, to: after, from_centers, rim }

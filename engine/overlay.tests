@@ -6,16 +6,16 @@ import ./shapes { Icon, ring }
 
 // Lays `to` on `from` after turning it back by `degrees` about (12, 12).
 fn laid(from: Icon, to: Icon, degrees: F64, slack: F64) -> Tween? {
-  frame = Frame { center: Point { x: 12.0, y: 12.0 }, radius: 1.0 }
+  ruler = Ruler { center: Point { x: 12.0, y: 12.0 }, radius: 1.0 }
   spin = Point { x: degrees.to_radians().cos(), y: -degrees.to_radians().sin() }
-  var overlay = Overlay.new(canonical(from).pieces, frame, canonical(to).pieces, frame)
+  var overlay = Overlay.new(canonical(from).pieces, ruler, canonical(to).pieces, ruler)
   overlay.lay(spin, slack)
 }
 
-test "a frame is centered on the mean corner, and reaches the farthest" {
+test "a ruler is centered on the mean corner, and reaches the farthest" {
   pieces = solid([ring([(0.0, 0.0), (9.0, 0.0), (0.0, 0.0)]), box(3.0, 0.0, 3.0, 0.0)]).pieces
-  expect Frame.of(pieces) == Frame { center: Point { x: 3.0, y: 0.0 }, radius: 6.0 }
-  expect Frame.of([]) is none and Frame.of(solid([box(0.1, 0.1, 0.1, 0.1)]).pieces) is none
+  expect Ruler.of(pieces) == Ruler { center: Point { x: 3.0, y: 0.0 }, radius: 6.0 }
+  expect Ruler.of([]) is none and Ruler.of(solid([box(0.1, 0.1, 0.1, 0.1)]).pieces) is none
 }
 
 test "each corner lands on its own, even in rings that cross or have no area" (seed: u64) {

@@ -7,7 +7,7 @@ import graph
 import ./comparison { slack, spin_between }
 import ./fit { turn_between }
 import ./geometry { Bounds }
-import ./overlay { Frame, Shift, corners }
+import ./overlay { Ruler, Shift, corners }
 import ./shapes { Piece, Point }
 import ./turn { LoneTurn }
 
@@ -74,16 +74,16 @@ fn cheapest_pairs(costs: [List<F64?>], columns: Size) -> List<Size?> {
 data Glance { center: Point, spread: F64, outline: List<Point>, hole_count: Size, diagonal: F64 }
 
 fn Glance.of(piece: Piece) -> Glance? {
-  frame = try Frame.of([copy piece])
-  measured = piece.outline.map(point => frame.measure(point))
+  ruler = try Ruler.of([copy piece])
+  measured = piece.outline.map(point => ruler.measure(point))
   unit = (measured.sum(point => point.length_squared()) / F64(measured.size)).sqrt()
   if unit == 0.0 { return none }
   Glance {
-    center: frame.center,
-    spread: frame.radius * unit,
+    center: ruler.center,
+    spread: ruler.radius * unit,
     outline: measured.map(point => point / unit),
     hole_count: piece.holes.size,
-    diagonal: Bounds.of(corners([piece])).diagonal() / frame.radius / unit,
+    diagonal: Bounds.of(corners([piece])).diagonal() / ruler.radius / unit,
   }
 }
 

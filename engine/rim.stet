@@ -9,7 +9,7 @@ import ./shapes { Point }
 // might land on. `radius` is the distance of the nearest of the first from their shape's center.
 pub type Rim { rings: List<F64>, places: List<F64>, radius: F64 }
 
-// Takes the centers of each shape's rings, measured by its frame.
+// Takes the centers of each shape's rings, measured by its ruler.
 pub fn Rim.new(rings: [Point], places: [Point]) -> Rim {
   // No fit's scale and slack together can bring a ring from beyond 0.8 to within 0.6.
   outer = rings.filter(center => center.length() > 0.8)

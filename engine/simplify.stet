@@ -33,15 +33,15 @@ pub fn flatten(icon: Icon, slack: F64) -> Tween {
 
 fn is_speck(ring: Ring, slack: F64) -> Bool { Bounds.of(ring).diagonal() <= slack }
 
-fn simplify_ring(ring: Ring, slack: F64) -> Ring { corners(ring, slack).map(i => ring[i]) }
+fn simplify_ring(ring: Ring, slack: F64) -> Ring { kept_positions(ring, slack).map(i => ring[i]) }
 
 fn flatten_ring(ring: Ring, slack: F64) -> List<Track> {
   claim result.size == ring.size
 
   if is_speck(ring, slack) { return shrink_ring(ring, Bounds.of(ring).center()) }
-  kept = corners(ring, slack)
+  kept = kept_positions(ring, slack)
   List.filled_by(ring.size, i => {
-    next = kept.partition_point(corner => corner <= i)
+    next = kept.partition_point(position => position <= i)
     start = ring[kept[(next - 1).floor_mod(kept.size)]]
     end = ring[kept[next % kept.size]]
     Track { from: ring[i], to: on_edge(start, end, fraction_along(ring[i], start, end)) }
@@ -50,7 +50,7 @@ fn flatten_ring(ring: Ring, slack: F64) -> List<Track> {
 
 // Returns the positions of the points to keep, in order (the Douglas-Peucker algorithm). Of a
 // speck, that's just one.
-fn corners(ring: Ring, slack: F64) -> List<Int> {
+fn kept_positions(ring: Ring, slack: F64) -> List<Int> {
   if is_speck(ring, slack) { return [0] }
 
   // Three points that are far apart always stay, so that the ring keeps some area.

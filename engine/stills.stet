@@ -2,7 +2,7 @@
 import ./canonical { distinct }
 import ./comparison { rounding }
 import ./geometry { Bounds }
-import ./overlay { Frame, Overlay, corners, mean }
+import ./overlay { Overlay, Ruler, corners, mean }
 import ./shapes { Icon, Piece, Point }
 import ./tween { Tween }
 
@@ -63,9 +63,9 @@ fn take_same(edit others: List<(Piece, Place)>, piece: Piece, drift: F64) -> Twe
     if not own.is_near(place, slack) { continue }
 
     // A piece may have no size at all.
-    frame = Frame { center: own.center, radius: max(own.size, F64.smallest_normal()) }
-    var overlay = Overlay.new([distinct(other)], frame, [copy piece], frame)
-    ends = overlay.lay(Point { x: 1.0, y: 0.0 }, slack / frame.radius) else continue
+    ruler = Ruler { center: own.center, radius: max(own.size, F64.smallest_normal()) }
+    var overlay = Overlay.new([distinct(other)], ruler, [copy piece], ruler)
+    ends = overlay.lay(Point { x: 1.0, y: 0.0 }, slack / ruler.radius) else continue
     _ = others.remove(i)
     return ends
   }
