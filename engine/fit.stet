@@ -9,7 +9,7 @@
 import math { tau }
 import ./canonical { piece_key }
 import ./comparison { Comparison, Fit, Guess, rounding }
-import ./shapes { Piece }
+import ./shapes { Piece, point_count }
 import ./turn { Turn }
 
 // Returns the smallest turn that lays some canonical pieces on others, if they're a turned copy.
@@ -19,10 +19,6 @@ pub fn turn_between(from: [Piece], to: [Piece], is_mid_turn: Bool = false) -> Tu
   // A change and the change back share one search, so they go opposite ways even if it's a tie.
   if from.map(piece_key) <= to.map(piece_key) { return smallest_turn(from, to, is_mid_turn) }
   (try smallest_turn(to, from, is_mid_turn)).reversed()
-}
-
-fn point_count(pieces: [Piece]) -> Int {
-  pieces.sum(piece => piece.outline.size + piece.holes.sum(hole => hole.size))
 }
 
 fn smallest_turn(from: [Piece], to: [Piece], is_mid_turn: Bool) -> Turn? {

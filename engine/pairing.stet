@@ -1,5 +1,5 @@
 // Decides which ring becomes which, by size and position, and by shape where those are alike.
-import graph
+import ./assignment { cheapest_pairs }
 import ./geometry { Bounds, filled_point_near, gap_to_edges, gap_to_piece, signed_area }
 import ./shapes { Piece, Point, Ring }
 
@@ -59,12 +59,7 @@ fn box_mismatch(a: Bounds, b: Bounds) -> F64 {
 pub fn partners(many: [Footprint], few: [Footprint]) -> List<Size?> {
   require many.size >= few.size
 
-  costs = many.flat_map(a => few.map(b => mismatch(a, b)))
-
-  // The solver takes integers, so the costs are scaled to fill their range.
-  worst = costs.max() else 0.0
-  scaled = costs.map(cost => if cost == 0.0 { u32(0) } else { u32(cost / worst * 4e9) })
-  graph.min_cost_assignment(many.size, few.size, scaled).map(found => found.map(at => Size(at)))
+  cheapest_pairs(many.size, few.size, many.flat_map(a => few.map(b => mismatch(a, b))))
 }
 
 // Returns the position of the one of `others` that's most like one of `own`, if that's mutual.

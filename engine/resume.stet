@@ -3,7 +3,7 @@
 // Their places can't decide that, since a piece that turns sweeps over others. Asking
 // `turn_between` about every pair would be slow, so a glance at the outlines proposes pairs, and it
 // checks those.
-import graph
+import ./assignment { cheapest_allowed_pairs }
 import ./comparison { slack, spin_between }
 import ./fit { turn_between }
 import ./geometry { Bounds }
@@ -18,7 +18,7 @@ pub fn resume(from: [Piece], to: [Piece]) -> List<LoneTurn> {
   (before, after) = (from.map(Glance.of), to.map(Glance.of))
   var costs = before.map(own => after.map(other => cost(try own, try other)))
   loop {
-    chosen = cheapest_pairs(costs, to.size)
+    chosen = cheapest_allowed_pairs(costs, to.size)
     var found = List<LoneTurn>(), doubted_rows = Set<Size>(), doubted_columns = Set<Size>()
     for i, choice in chosen {
       j = choice else continue
@@ -49,24 +49,6 @@ pub fn resume(from: [Piece], to: [Piece]) -> List<LoneTurn> {
       }
     }
   }
-}
-
-// Gives as many rows as it can a column of their own, at the least cost in all. A cost of none
-// rules a pair out.
-fn cheapest_pairs(costs: [List<F64?>], columns: Size) -> List<Size?> {
-  // The solver takes integers. A pair that's ruled out costs more than all the others together.
-  all = costs.flat_map(row => row)
-  (worst, range) = (all.filter_map(price => price).max() else 0.0, 4e9 / F64(costs.size + 1))
-  scaled = all.map(price => match price {
-    none => u32(4_000_000_000)
-    some(amount) => if amount == 0.0 { u32(0) } else { u32(amount / worst * range) }
-  })
-
-  chosen = graph.min_cost_assignment(costs.size, columns, scaled)
-  List.filled_by(costs.size, row => {
-    column = Size(try chosen[row])
-    costs[row][column].map(_ => column)
-  })
 }
 
 // A piece's outline, measured from the piece's center, and the diagonal of its box. Their unit is

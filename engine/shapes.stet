@@ -20,7 +20,11 @@ pub fn Piece.rings(self) -> List<Ring> { [@outline] + @holes }
 pub fn Icon.point_count(self) -> Int {
   claim result == @points()
 
-  @pieces.sum(piece => piece.outline.size + piece.holes.sum(hole => hole.size))
+  point_count(@pieces)
+}
+
+pub fn point_count(pieces: [Piece]) -> Int {
+  pieces.sum(piece => piece.outline.size + piece.holes.sum(hole => hole.size))
 }
 
 // The number of points, for claims to use.
