@@ -1,6 +1,7 @@
 import random
+import ./demo/icons { pause, play }
 import ./engine/geometry { Bounds }
-import ./engine/samples { box, donut, doodle, pause, play, relisted, round, solid }
+import ./engine/samples { box, donut, doodle, relisted, round, solid }
 import ./engine/screen { all_points, looks_like }
 
 expect Options {} == Options {

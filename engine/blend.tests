@@ -1,5 +1,6 @@
 import random
-import ./samples { blend, box, donut, doodle, pause, play, relisted, round, solid }
+import ../demo/icons { pause, play }
+import ./samples { blend, box, donut, doodle, relisted, round, solid }
 import ./screen { is_inked, is_inside, looks_like }
 import ./shapes { Point, ring }
 

@@ -1,5 +1,6 @@
 import random
-import ./samples { box, donut, doodle, play, scribble }
+import ../demo/icons { play }
+import ./samples { box, donut, doodle, scribble }
 import ./screen { looks_like }
 import ./shapes { Icon, ring }
 

@@ -1,4 +1,5 @@
 import random
+import ../demo/icons { left }
 import ./canonical { canonical }
 import ./geometry { Bounds }
 import ./samples { box, doodle, left_arrow, relisted, round, solid, turned, with_each_point }
@@ -15,14 +16,12 @@ fn degrees_of(from: Icon, to: Icon) -> F64 {
 
 fn diagonal_of(icon: Icon) -> F64 { Bounds.of(all_points(icon)).diagonal() }
 
-fn arrow() -> Icon { solid([left_arrow()]) }
-
 test "a copy turns about the point that stays in place, with its angle and size in proportion" {
   (degrees, scale) = (each(-179.0, -60.0, 1.0, 90.0), each(0.01, 1.0, 3.0))
   shift = Point { x: 30.0, y: -7.0 }
 
   // `turned` works about (12, 12), which is well outside this arrow.
-  from = turned(arrow(), 0.0, 1.0, shift)
+  from = turned(left(), 0.0, 1.0, shift)
   turn = turn_of(from, turned(from, degrees, scale)) else panic("it's an exact copy")
   for fraction in [0.0, 0.25, 0.6, 1.0] {
     expected = turned(turn.ends.at(0.0), degrees * fraction, 1.0 + (scale - 1.0) * fraction)
@@ -64,9 +63,7 @@ test "a shape whose corners are close together turns to its exact fit" {
   disc = round(12.0, 12.0, 10.0, each(48, 200, 1000))
   icon = each(
     Icon { pieces: [Piece { outline: disc, holes: [left_arrow()] }] },
-    Icon {
-      pieces: [Piece { outline: disc, holes: [turned(arrow(), 0.0, 0.3).pieces[0].outline] }],
-    },
+    Icon { pieces: [Piece { outline: disc, holes: [turned(left(), 0.0, 0.3).pieces[0].outline] }] },
     with_each_point(solid([disc]), point => Point { x: point.x, y: point.y * 0.8 }),
   )
 
@@ -75,7 +72,7 @@ test "a shape whose corners are close together turns to its exact fit" {
 }
 
 test "a mirror image, a stretch or one more point makes another shape" {
-  expect turn_of(arrow(), solid([left_arrow() + [Point { x: 20.0, y: 12.0 }]])) is none
+  expect turn_of(left(), solid([left_arrow() + [Point { x: 20.0, y: 12.0 }]])) is none
   scalene = solid([ring([(0.0, 0.0), (12.0, 0.0), (0.0, 7.0)])])
   stretch = each(-1.0, 1.3)
   expect turn_of(scalene, with_each_point(scalene, p => Point { x: p.x * stretch, y: p.y })) is none
@@ -83,7 +80,7 @@ test "a mirror image, a stretch or one more point makes another shape" {
 
 test "a point that's listed twice in a row counts once" {
   doubled = solid([left_arrow()[..3] + left_arrow()[2..] + left_arrow()[..1]])
-  expect degrees_of(doubled, turned(arrow(), 50.0)).is_near(50.0, 1e-9)
+  expect degrees_of(doubled, turned(left(), 50.0)).is_near(50.0, 1e-9)
 }
 
 fn any_shape(edit rng: random.Rng) -> Icon {
@@ -91,7 +88,7 @@ fn any_shape(edit rng: random.Rng) -> Icon {
   dots = round(12.0, 12.0, 10.0, 3 + rng.below(60)).map(dot => round(dot.x, dot.y, 0.3, 4))
   kinds = [
     solid(dots[rng.below(2)..]),
-    Icon { pieces: doodle(edit rng).pieces + arrow().pieces },
+    Icon { pieces: doodle(edit rng).pieces + left().pieces },
     solid([round(12.0, 12.0, 10.0, 3 + rng.below(150), dent: 0.5 + F64(rng.below(2)) / 2.0)]),
     solid([box(0.0, 0.0, 20.0, 20.0 * rng.float().powi(3))]),
     solid(specks),
@@ -149,8 +146,8 @@ test "a shape isn't a copy if a corner can't land within 3%" {
 test "copies of extreme sizes turn, with finite frames" {
   sizes = [1e-300, 1e-160, 1.0, 4e98]
   (before, after) = (each(sizes), each(sizes))
-  from = with_each_point(arrow(), point => point * before)
-  to = with_each_point(turned(arrow(), 70.0), point => point * after)
+  from = with_each_point(left(), point => point * before)
+  to = with_each_point(turned(left(), 70.0), point => point * after)
   turn = turn_of(from, to) else panic("it's an exact copy")
   expect turn.angle.to_degrees().is_near(70.0, 1e-9)
   expect all_points(turn.at(0.5)).all(point => point.is_finite())

@@ -1,4 +1,5 @@
 import random
+import ../demo/icons { left }
 import ./canonical { canonical }
 import ./samples { box, doodle, left_arrow, round, solid, turned }
 import ./screen { longest_move }
@@ -29,8 +30,8 @@ test "each corner lands on its own, even in rings that cross or have no area" (s
 test "one corner that's beyond the slack is enough to miss" {
   var bent = left_arrow()
   bent[each(0..9)].y += 0.3
-  expect laid(solid([left_arrow()]), solid([bent]), 0.0, 0.31) is not none
-  expect laid(solid([left_arrow()]), solid([bent]), 0.0, 0.29) is none
+  expect laid(left(), solid([bent]), 0.0, 0.31) is not none
+  expect laid(left(), solid([bent]), 0.0, 0.29) is none
 }
 
 test "corners that are closer together than the slack land on the nearest" {

@@ -1,5 +1,6 @@
 import random
-import ./samples { blend, donut, doodle, pause, play, relisted, round, solid }
+import ../demo/icons { pause, play }
+import ./samples { blend, donut, doodle, relisted, round, solid }
 import ./screen { looks_like }
 
 // Plans a change with nothing in mid-turn, and no ring that may run the other way.

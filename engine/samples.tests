@@ -1,6 +1,7 @@
 // Shapes and movements for the other tests to use.
 import math { tau }
 import random
+import ../demo/icons { left }
 import ./blend { match_icons }
 import ./shapes { Icon, Piece, Point, Ring, ring }
 import ./tween { Tween }
@@ -22,32 +23,14 @@ pub fn solid(outlines: [Ring]) -> Icon {
   Icon { pieces: outlines.map(outline => Piece { outline }) }
 }
 
-pub fn play() -> Icon { solid([ring([(8.0, 5.0), (19.0, 12.0), (8.0, 19.0)])]) }
-
-pub fn pause() -> Icon {
-  solid([box(6.0, 5.0, 10.0, 19.0), box(14.0, 5.0, 18.0, 19.0)])
-}
-
 pub fn donut() -> Icon {
   Icon {
     pieces: [Piece { outline: round(12.0, 12.0, 9.0, 24), holes: [round(12.0, 12.0, 6.0, 16)] }],
   }
 }
 
-// An arrow whose tip is at (4, 12).
-pub fn left_arrow() -> Ring {
-  ring([
-    (20.0, 11.0),
-    (7.83, 11.0),
-    (13.42, 5.41),
-    (12.0, 4.0),
-    (4.0, 12.0),
-    (12.0, 20.0),
-    (13.41, 18.59),
-    (7.83, 13.0),
-    (20.0, 13.0),
-  ])
-}
+// The outline of the demo's arrow, whose tip is at (4, 12).
+pub fn left_arrow() -> Ring { left().pieces[0].outline }
 
 pub fn with_each_point(icon: Icon, change: fn(Point) -> Point) -> Icon {
   var changed = copy icon

@@ -1,7 +1,8 @@
 // Rule 2: the icon never jumps, at any moment of a change.
 import morph { Easing, Icon, Morph, Options }
 import random
-import ../engine/samples { donut, doodle, pause, play, round, solid, turned }
+import ../demo/icons { pause, play }
+import ../engine/samples { donut, doodle, round, solid, turned }
 import ../engine/screen { longest_move, looks_like }
 
 // No point has farther to go than across the icons' square. It has at least half of the duration

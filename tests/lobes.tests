@@ -2,7 +2,8 @@
 import math { tau }
 import morph { Icon, Options, Piece, Point, Ring, ring }
 import random
-import ../engine/samples { box, play, relisted, solid, turned }
+import ../demo/icons { play }
+import ../engine/samples { box, relisted, solid, turned }
 import ../engine/screen { shows, shows_only, stray }
 import ./buttons { clicked }
 

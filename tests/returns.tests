@@ -1,7 +1,8 @@
 // How long a change takes when it's taken back, with quick returns on and off.
 import morph { Easing, Icon, Morph, Options, Point, ring }
 import random
-import ../engine/samples { box, doodle, left_arrow, pause, play, relisted, solid, turned }
+import ../demo/icons { left, pause, play }
+import ../engine/samples { box, doodle, relisted, solid, turned }
 import ../engine/screen { all_points }
 
 const quick = Options { easing: :linear, quick_returns: true }
@@ -50,9 +51,9 @@ test "smooth easing is played in full over the shorter time" {
 }
 
 test "an arrow turns back as quickly as it went" {
-  left = solid([left_arrow()])
-  button = clicked(left, [(0ms, turned(left, 90.0)), (100ms, left)])
-  expect has_corner(button.at(150ms), Point { x: 4.27, y: 9.93 }) and stops_at(button, 200ms, left)
+  button = clicked(left(), [(0ms, turned(left(), 90.0)), (100ms, left())])
+  expect has_corner(button.at(150ms), Point { x: 4.27, y: 9.93 })
+  expect stops_at(button, 200ms, left())
 }
 
 test "a return to play, listed backward, goes through the usual shapes" {

@@ -2,7 +2,8 @@
 // points from piling up.
 import morph { Icon, Morph, Options, Piece }
 import random
-import ../engine/samples { box, donut, doodle, pause, play, round, solid }
+import ../demo/icons { pause, play }
+import ../engine/samples { box, donut, doodle, round, solid }
 import ../engine/screen { stray }
 
 // Leaves out the rings that an interruption may drop.
