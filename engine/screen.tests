@@ -72,6 +72,21 @@ pub fn all_points(icon: Icon) -> List<Point> {
   icon.pieces.flat_map(piece => piece.outline + piece.holes.flat_map(hole => hole))
 }
 
+pub fn has_corner(icon: Icon, x: F64, y: F64, tolerance: F64 = 0.02) -> Bool {
+  all_points(icon).any(point => (point - Point { x, y }).length() < tolerance)
+}
+
+pub fn has_corners_of(frame: Icon, icon: Icon, tolerance: F64 = 0.02) -> Bool {
+  all_points(icon).all(corner => has_corner(frame, corner.x, corner.y, tolerance))
+}
+
+// Says whether two icons have the same corners, to within 0.02.
+pub fn matches(frame: Icon, expected: Icon) -> Bool {
+  frame.point_count() == expected.point_count()
+    and has_corners_of(frame, expected)
+    and has_corners_of(expected, frame)
+}
+
 // Says whether an edge of one ring passes through an edge of the other, which may be the same ring.
 pub fn crosses(ring: Ring, other: Ring) -> Bool {
   for i, a in ring {
@@ -117,4 +132,8 @@ pub fn shows_only(frame: Icon, icon: Icon) -> Bool {
 // Returns the distances between a ring's corners, from the shortest to the longest.
 pub fn spans(points: Ring) -> List<F64> {
   points.flat_map(a => points.map(b => (a - b).length())).sorted()
+}
+
+pub fn is_near(a: [F64], b: [F64], tolerance: F64) -> Bool {
+  a.size == b.size and List.filled_by(a.size, i => (a[i] - b[i]).abs()).all(gap => gap <= tolerance)
 }

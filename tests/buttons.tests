@@ -1,6 +1,8 @@
 // Ways for the other tests to click a button and watch it.
 import morph { Icon, Morph, Options }
 
+pub const linear = Options { easing: :linear }
+
 // Starts at rest on an icon, and asks for others at the given times.
 pub fn clicked(first: Icon, clicks: [(Duration, Icon)], options: Options = Options {}) -> Morph {
   var button = Morph.new(first, options)

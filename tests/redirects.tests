@@ -3,18 +3,14 @@ import morph { Icon, Options, Piece, Point, ring }
 import random
 import ../demo/icons { grid, radio_off, stop }
 import ../engine/samples { box, relisted, round, solid, turned, with_each_point }
-import ../engine/screen { all_points, shows, shows_only, spans }
-import ./buttons { clicked }
+import ../engine/screen { all_points, has_corner, is_near, shows, shows_only, spans }
+import ./buttons { clicked, linear }
 
 // The hands are turned clockwise from 12:00 by so many degrees.
 fn clock(hour: F64, minute: F64) -> Icon {
   short = ring([(11.0, 13.0), (11.0, 7.0), (12.0, 6.0), (13.0, 7.0), (13.0, 13.0)])
   long = ring([(11.4, 13.0), (11.4, 4.0), (12.0, 3.0), (12.6, 4.0), (12.6, 13.0)])
   Icon { pieces: turned(solid([short]), hour).pieces + turned(solid([long]), minute).pieces }
-}
-
-fn has_corner(icon: Icon, x: F64, y: F64) -> Bool {
-  all_points(icon).any(point => (point - Point { x, y }).length() <= 0.02)
 }
 
 test "a clock's hands turn back when their turn is taken back halfway" {
@@ -27,7 +23,7 @@ test "a clock's hands turn back when their turn is taken back halfway" {
 test "they turn back whenever it's taken back" {
   ms = each(1..30) * 10
   clicks = [(0ms, clock(90.0, 180.0)), (ms * 1ms, clock(60.0, 0.0))]
-  button = clicked(clock(60.0, 0.0), clicks, Options { easing: :linear })
+  button = clicked(clock(60.0, 0.0), clicks, linear)
   share = F64(ms) / 300.0 / 2.0
   expect shows(button.at(ms * 1ms + 150ms), clock(60.0 + 30.0 * share, 180.0 * share))
 }
@@ -67,8 +63,7 @@ fn turned_piece(piece: Piece, degrees: F64) -> Piece {
 }
 
 fn has_shape_of(piece: Piece, other: Piece) -> Bool {
-  (a, b) = (spans(piece.rings().flat_map(r => r)), spans(other.rings().flat_map(r => r)))
-  a.size == b.size and List.filled_by(a.size, i => (a[i] - b[i]).abs()).all(gap => gap <= 0.06)
+  is_near(spans(piece.rings().flat_map(r => r)), spans(other.rings().flat_map(r => r)), 0.06)
 }
 
 test "hands that lie over each other keep their shapes, however they're redirected" (seed: u64) {

@@ -3,10 +3,10 @@ import morph { Easing, Icon, Morph, Options, Point, ring }
 import random
 import ../demo/icons { left, pause, play }
 import ../engine/samples { box, doodle, relisted, solid, turned }
-import ../engine/screen { all_points }
+import ../engine/screen { all_points, has_corner, has_corners_of }
+import ./buttons { clicked, linear }
 
-const quick = Options { easing: :linear, quick_returns: true }
-const usual = Options { easing: :linear }
+const quick = Options { ..linear, quick_returns: true }
 
 fn square(left: F64, top: F64) -> Icon { solid([box(left, top, left + 6.0, top + 6.0)]) }
 
@@ -14,19 +14,8 @@ const a = square(0.0, 0.0)
 const b = square(12.0, 0.0)
 const c = square(0.0, 12.0)
 
-// Starts at rest on an icon, and asks for others at the given times.
-fn clicked(first: Icon, clicks: [(Duration, Icon)], options: Options = quick) -> Morph {
-  var button = Morph.new(first, options)
-  for (time, icon) in clicks { button.go_to(icon, time) }
-  button
-}
-
-fn has_corner(icon: Icon, corner: Point) -> Bool {
-  all_points(icon).any(point => (point - corner).length() <= 0.02)
-}
-
 fn is_square_at(frame: Icon, left: F64, top: F64 = 0.0) -> Bool {
-  frame.point_count() == 4 and all_points(square(left, top)).all(point => has_corner(frame, point))
+  frame.point_count() == 4 and has_corners_of(frame, square(left, top))
 }
 
 fn stops_at(button: Morph, time: Duration, icon: Icon) -> Bool {
@@ -34,13 +23,13 @@ fn stops_at(button: Morph, time: Duration, icon: Icon) -> Bool {
 }
 
 test "an icon that set out 60ms ago is home 60ms later" {
-  button = clicked(a, [(0ms, b), (60ms, a)])
+  button = clicked(a, [(0ms, b), (60ms, a)], quick)
   expect is_square_at(button.at(60ms), 2.4) and is_square_at(button.at(90ms), 1.2)
   expect button.is_moving(119ms) and stops_at(button, 120ms, a)
 }
 
 test "with quick returns off, the way back takes the whole duration" {
-  button = clicked(a, [(0ms, b), (60ms, a)], usual)
+  button = clicked(a, [(0ms, b), (60ms, a)], linear)
   expect is_square_at(button.at(90ms), 2.16) and stops_at(button, 360ms, a)
 }
 
@@ -51,36 +40,36 @@ test "smooth easing is played in full over the shorter time" {
 }
 
 test "an arrow turns back as quickly as it went" {
-  button = clicked(left(), [(0ms, turned(left(), 90.0)), (100ms, left())])
-  expect has_corner(button.at(150ms), Point { x: 4.27, y: 9.93 })
+  button = clicked(left(), [(0ms, turned(left(), 90.0)), (100ms, left())], quick)
+  expect has_corner(button.at(150ms), 4.27, 9.93)
   expect stops_at(button, 200ms, left())
 }
 
 test "a return to play, listed backward, goes through the usual shapes" {
   backward = solid([play().pieces[0].outline.reversed()])
   clicks = [(0ms, pause()), (120ms, backward)]
-  (button, slow) = (clicked(play(), clicks), clicked(play(), clicks, usual))
+  (button, slow) = (clicked(play(), clicks, quick), clicked(play(), clicks, linear))
   (time, slow_time) = each((150ms, 195ms), (180ms, 270ms), (210ms, 345ms))
   (frame, expected) = (button.at(time), slow.at(slow_time))
   expect frame.point_count() == expected.point_count()
-  expect all_points(expected).all(point => has_corner(frame, point))
+  expect has_corners_of(frame, expected)
   expect stops_at(button, 240ms, backward)
 }
 
 test "a change to a third icon takes the usual duration" {
-  button = clicked(a, [(0ms, b), (60ms, c)])
+  button = clicked(a, [(0ms, b), (60ms, c)], quick)
   expect is_square_at(button.at(210ms), 1.2, 6.0) and stops_at(button, 360ms, c)
 }
 
 test "a change back from rest takes the usual duration" {
   back = each(300ms, 400ms)
-  button = clicked(a, [(0ms, b), (back, a)])
+  button = clicked(a, [(0ms, b), (back, a)], quick)
   expect is_square_at(button.at(back + 150ms), 6.0) and stops_at(button, back + 300ms, a)
 }
 
 test "refused icons and repeated requests don't disturb a return" {
-  (out, back) = (clicked(a, [(0ms, b)]), clicked(a, [(0ms, b), (60ms, a)]))
-  var button = clicked(a, [(0ms, b)])
+  (out, back) = (clicked(a, [(0ms, b)], quick), clicked(a, [(0ms, b), (60ms, a)], quick))
+  var button = clicked(a, [(0ms, b)], quick)
   expect button.go_to(solid([ring([(0.0, 0.0), (6.0, 6.0)])]), 30ms) fails :too_few_points(0)
   button.go_to(b, 40ms)
   for ms in 0..=60 { expect button.at(ms * 1ms) == out.at(ms * 1ms) }
@@ -96,12 +85,12 @@ test "refused icons and repeated requests don't disturb a return" {
 
 test "an icon that's only nearly the one before takes the usual duration" {
   near = each(square(1e-9, 0.0), solid([box(0.0, 0.0, 6.0, 6.0), box(8.0, 8.0, 9.0, 9.0)]))
-  expect stops_at(clicked(a, [(0ms, b), (60ms, near)]), 360ms, near)
+  expect stops_at(clicked(a, [(0ms, b), (60ms, near)], quick), 360ms, near)
 }
 
 test "a change that's taken back before it has moved leaves the icon at rest" {
   back = each(100ms, 40ms)
-  button = clicked(a, [(100ms, b), (back, a)])
+  button = clicked(a, [(100ms, b), (back, a)], quick)
   expect not button.is_moving(back) and button.at(back) == a
 }
 
@@ -127,19 +116,19 @@ test "a return changes only the time, whatever the icons" (seed: u64, easing: Ea
 
 test "a return that's taken back keeps its speed, however soon that is" {
   again = each(60ms, 61ms, 90ms, 119ms)
-  button = clicked(a, [(0ms, b), (60ms, a), (again, b)])
+  button = clicked(a, [(0ms, b), (60ms, a), (again, b)], quick)
   expect stops_at(button, again * 2 + 180ms, b)
   expect is_square_at(button.at(again * 2 + 30ms), 6.0)
 }
 
 test "a second brush of the pointer is taken back quickly too" {
-  button = clicked(a, [(0ms, b), (60ms, a), (90ms, b), (100ms, a)])
+  button = clicked(a, [(0ms, b), (60ms, a), (90ms, b), (100ms, a)], quick)
   expect is_square_at(button.at(100ms), 1.6) and stops_at(button, 140ms, a)
 }
 
 test "a return to an icon that wasn't reached adds what was left, up to the duration" {
   (back, end) = each((60ms, 300ms), (70ms, 320ms), (120ms, 420ms), (200ms, 500ms))
-  expect stops_at(clicked(a, [(0ms, b), (60ms, c), (back, b)]), end, b)
+  expect stops_at(clicked(a, [(0ms, b), (60ms, c), (back, b)], quick), end, b)
 }
 
 test "what's left counts the way that smooth easing hasn't covered yet" {
@@ -151,7 +140,7 @@ test "what's left counts the way that smooth easing hasn't covered yet" {
 }
 
 test "an icon from two changes ago takes the usual duration" {
-  expect stops_at(clicked(a, [(0ms, b), (60ms, c), (70ms, a)]), 370ms, a)
+  expect stops_at(clicked(a, [(0ms, b), (60ms, c), (70ms, a)], quick), 370ms, a)
 }
 
 fn center(icon: Icon) -> Point {

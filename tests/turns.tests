@@ -6,61 +6,39 @@ import ../engine/canonical { canonical, canonical_piece }
 import ../engine/samples {
   blend, box, donut, doodle, relisted, round, solid, turned, with_each_point,
 }
-import ../engine/screen { all_points, spans }
+import ../engine/screen { all_points, has_corner, is_near, matches, spans }
 import ../engine/simplify { simplify }
-
-const linear = Options { easing: :linear }
-
-fn change(from: Icon, to: Icon, options: Options = linear) -> Morph {
-  var button = Morph.new(from, options)
-  button.go_to(to, 0s)
-  button
-}
-
-fn has_corner(icon: Icon, x: F64, y: F64) -> Bool {
-  all_points(icon).any(point => (point - Point { x, y }).length() <= 0.02)
-}
-
-// Says whether two icons have the same corners, to within 0.02.
-fn matches(frame: Icon, expected: Icon) -> Bool {
-  frame.point_count() == expected.point_count()
-    and all_points(expected).all(point => has_corner(frame, point.x, point.y))
-    and all_points(frame).all(point => has_corner(expected, point.x, point.y))
-}
+import ./buttons { clicked, linear }
 
 test "left turns a quarter clockwise to up" {
-  halfway = change(left(), up()).at(150ms)
+  halfway = clicked(left(), [(0ms, up())], linear).at(150ms)
   expect has_corner(halfway, 6.34, 6.34) and matches(halfway, turned(left(), 45.0))
-  expect has_corner(change(left(), up(), Options {}).at(75ms), 4.24, 10.06)
+  expect has_corner(clicked(left(), [(0ms, up())]).at(75ms), 4.24, 10.06)
 }
 
 test "left and right swing to and fro, at any limit and however they're listed" {
-  above = has_corner(change(left(), right()).at(150ms), 12.0, 4.0)
+  above = has_corner(clicked(left(), [(0ms, right())], linear).at(150ms), 12.0, 4.0)
   expected = turned(left(), if above { 90.0 } else { -90.0 })
   options = Options { ..linear, max_points: each(9, 1024) }
   var rng = random.new(u64(each(0..20)))
   for (from, to) in [(left(), right()), (right(), left())] {
-    button = change(relisted(from, edit rng), relisted(to, edit rng), options)
+    button = clicked(relisted(from, edit rng), [(0ms, relisted(to, edit rng))], options)
     expect matches(button.at(150ms), expected)
   }
 }
 
 test "a redirected arrow turns on from where it is, by the smallest angle" {
   (target, x, y) = each((right(), 14.07, 4.27), (left(), 4.27, 9.93))
-  var button = change(left(), up())
+  var button = clicked(left(), [(0ms, up())], linear)
   button.go_to(target, 100ms)
   expect has_corner(button.at(250ms), x, y)
 }
 
 test "an arrow that's redirected to something else changes from what's visible" {
-  var button = change(left(), up(), Options { ..linear, tolerance: 0.0 })
+  var button = clicked(left(), [(0ms, up())], Options { ..linear, tolerance: 0.0 })
   visible = button.at(100ms)
   button.go_to(pause(), 100ms)
   expect button.at(250ms) == blend(visible, pause()).at(0.5)
-}
-
-fn is_near(a: [F64], b: [F64], tolerance: F64) -> Bool {
-  a.size == b.size and List.filled_by(a.size, i => (a[i] - b[i]).abs()).all(gap => gap <= tolerance)
 }
 
 test "a disc with an arrow for a hole keeps its shape through a dozen clicks" (seed: u64) {
@@ -85,13 +63,16 @@ test "a disc with an arrow for a hole keeps its shape through a dozen clicks" (s
 test "a triangle and a bar turn as one body" {
   from = solid([ring([(6.0, 6.0), (14.5, 12.0), (6.0, 18.0)]), box(16.0, 6.0, 18.0, 18.0)])
   to = solid([ring([(18.0, 6.0), (9.5, 12.0), (18.0, 18.0)]), box(6.0, 6.0, 8.0, 18.0)])
-  halfway = change(from, to).at(150ms)
+  halfway = clicked(from, [(0ms, to)], linear).at(150ms)
   expect matches(halfway, turned(from, 90.0)) or matches(halfway, turned(from, -90.0))
 }
 
 test "a square turns and shrinks in proportion" {
   square = solid([box(6.0, 6.0, 18.0, 18.0)])
-  expect matches(change(square, turned(square, 30.0, 0.5)).at(150ms), turned(square, 15.0, 0.75))
+  expect matches(
+    clicked(square, [(0ms, turned(square, 30.0, 0.5))], linear).at(150ms),
+    turned(square, 15.0, 0.75),
+  )
 }
 
 test "with turning off, or with no turned copy, the frames are those of a blend" {
@@ -103,7 +84,7 @@ test "with turning off, or with no turned copy, the frames are those of a blend"
     (check(), with_each_point(check(), point => Point { ..point, x: 24.0 - point.x }), true),
   )
 
-  button = change(from, to, Options { ..linear, turning, duration: 4s })
+  button = clicked(from, [(0ms, to)], Options { ..linear, turning, duration: 4s })
   for second in 1..4 {
     expect button.at(second * 1s) == blend(from, to).at(F64(second) / 4.0)
   }
@@ -151,7 +132,7 @@ fn has_piece(icon: Icon, piece: Piece) -> Bool {
 }
 
 test "a frame that's in both icons stays still, though the whole icon is a turned copy" {
-  var button = change(beside(frame_piece(), left()), beside(frame_piece(), up()))
+  var button = clicked(beside(frame_piece(), left()), [(0ms, beside(frame_piece(), up()))], linear)
   expect matches(button.at(150ms), beside(frame_piece(), turned(left(), 45.0)))
   expect has_piece(button.at(each(1us, 100ms, 299ms)), frame_piece())
 
@@ -165,7 +146,11 @@ test "a frame that differs by rounding stays still, and one that differs by more
   (inset, degrees, hole) =
     each((1.01, 0.0, box(1.005, 1.0, 23.0, 23.0)), (1.04, 45.0, box(1.0, 1.0, 23.0, 22.98)))
 
-  halfway = change(beside(frame_piece(), left()), beside(frame_piece(inset), up())).at(150ms)
+  halfway = clicked(
+    beside(frame_piece(), left()),
+    [(0ms, beside(frame_piece(inset), up()))],
+    linear,
+  ).at(150ms)
   frame = turned(Icon { pieces: [Piece { ..frame_piece(), holes: [hole] }] }, degrees).pieces[0]
   expect matches(halfway, beside(frame, turned(left(), 45.0)))
 }
@@ -174,7 +159,7 @@ test "the pieces that aren't set aside turn together, with the whole limit in us
   still = Piece { outline: each(box(0.0, 0.0, 3.0, 1.0), box(2.0, 2.0, 2.0, 2.0)) }
   from = beside(still, pause())
   options = Options { ..linear, max_points: 12 }
-  halfway = change(from, beside(still, turned(pause(), 60.0)), options).at(150ms)
+  halfway = clicked(from, [(0ms, beside(still, turned(pause(), 60.0)))], options).at(150ms)
   expect matches(canonical(halfway), canonical(beside(still, turned(pause(), 30.0))))
 }
 
@@ -182,7 +167,7 @@ test "the whole icon turns if what's left after setting a piece aside isn't a co
   // The second square lands where the first was.
   corner = solid([box(2.0, 2.0, 6.0, 6.0), box(2.0, 18.0, 6.0, 22.0)])
   from = Icon { pieces: corner.pieces + left().pieces }
-  expect matches(change(from, turned(from, 90.0)).at(150ms), turned(from, 45.0))
+  expect matches(clicked(from, [(0ms, turned(from, 90.0))], linear).at(150ms), turned(from, 45.0))
 }
 
 fn bracket() -> Icon {
@@ -196,9 +181,9 @@ test "a bracket turns alone, while a square changes as it does with turning off"
     ring([(14.0, 14.0), (20.0, 17.0), (14.0, 20.0)]),
   ])
 
-  halfway = change(from, to).at(150ms)
+  halfway = clicked(from, [(0ms, to)], linear).at(150ms)
   expect has_corner(halfway, 10.0, 5.0) != has_corner(halfway, 5.0, 10.0)
-  square = change(from, to, Options { ..linear, turning: false }).at(150ms).pieces[1]
+  square = clicked(from, [(0ms, to)], Options { ..linear, turning: false }).at(150ms).pieces[1]
   expect halfway.pieces.has(square)
 
   // `turned` works about (12, 12), and the pivot is (7.5, 7.5).
@@ -207,7 +192,7 @@ test "a bracket turns alone, while a square changes as it does with turning off"
     matches(halfway, beside(square, turned(centered, degrees, 1.0, Point { x: -4.5, y: -4.5 })))
   })
 
-  expect matches(change(to, from).at(150ms), halfway)
+  expect matches(clicked(to, [(0ms, from)], linear).at(150ms), halfway)
 }
 
 const aside = Point { x: 40.0, y: 0.0 }
@@ -226,7 +211,7 @@ fn sides(frame: Icon) -> (Icon, Icon) {
 
 test "two pieces turn by angles of their own, with the whole limit in use" {
   (from, to) = (with_aside(left(), left()), with_aside(up(), turned(left(), -40.0)))
-  halfway = change(from, to, Options { ..linear, max_points: 18 }).at(150ms)
+  halfway = clicked(from, [(0ms, to)], Options { ..linear, max_points: 18 }).at(150ms)
   expect matches(halfway, with_aside(turned(left(), 45.0), turned(left(), -20.0)))
 }
 
@@ -238,14 +223,14 @@ test "a piece doesn't turn without its holes, or if it splits" {
 
   square = solid([box(6.0, 6.0, 18.0, 18.0)])
   (from, to) = each((holed, tilted), (square, grid()), (grid(), square))
-  expect change(from, to).at(150ms) == blend(from, to).at(0.5)
+  expect clicked(from, [(0ms, to)], linear).at(150ms) == blend(from, to).at(0.5)
 }
 
 test "a piece that turns alone takes the whole duration, however tight the limit" {
   circle = solid([round(12.0, 12.0, 10.0, 36)])
   options = Options { ..linear, max_points: 9 + each(1024, 60, 44, 40) }
-  button = change(with_aside(left(), circle), with_aside(up(), donut()), options)
-  others = change(with_aside(solid([]), circle), with_aside(solid([]), donut()), Options {
+  button = clicked(with_aside(left(), circle), [(0ms, with_aside(up(), donut()))], options)
+  others = clicked(with_aside(solid([]), circle), [(0ms, with_aside(solid([]), donut()))], Options {
     ..options,
     max_points: options.max_points - 9,
     turning: false,
@@ -297,10 +282,11 @@ test "corners that only floating point tells apart don't stop a turn" (seed: u64
 
 test "a piece that's smaller than the tolerance turns on alone" {
   small = turned(left(), 0.0, 0.04)
-  var button = change(with_aside(small, play()), with_aside(turned(small, 90.0), stop()), Options {
-    ..linear,
-    tolerance: 1.0,
-  })
+  var button = clicked(
+    with_aside(small, play()),
+    [(0ms, with_aside(turned(small, 90.0), stop()))],
+    Options { ..linear, tolerance: 1.0 },
+  )
 
   button.go_to(with_aside(turned(small, 180.0), each(play(), pause())), 100ms)
   expect matches(sides(button.at(250ms)).0, turned(small, 105.0))

@@ -2,12 +2,12 @@
 //
 // A concave outline can cross itself on its way to another (see the README's limits), so each test
 // of crossing names the icons that it holds for.
-import morph { Icon, Morph, Options, Point, Ring }
+import morph { Icon, Morph, Point, Ring }
 import random
 import ../demo/icons
 import ../engine/samples { relisted, solid, tilted_polygon }
-import ../engine/screen { all_points, crosses }
-import ./buttons { frames }
+import ../engine/screen { crosses, has_corners_of }
+import ./buttons { frames, linear }
 
 // These are made of convex pieces, without holes.
 fn convex_icons() -> List<Icon> {
@@ -46,11 +46,6 @@ fn is_turned_over(frame: Icon) -> Bool {
   )
 }
 
-fn has_corners_of(frame: Icon, icon: Icon) -> Bool {
-  points = all_points(frame)
-  all_points(icon).all(corner => points.any(point => (point - corner).length() < 1e-6))
-}
-
 test "from rest, any of the demo's icons becomes any other, keeping its corners and not twisting" {
   var rng = random.new(1)
   all = demo_icons()
@@ -58,8 +53,8 @@ test "from rest, any of the demo's icons becomes any other, keeping its corners 
   for target in all[..first] + all[first + 1..] {
     var button = Morph.new(relisted(all[first], edit rng))
     button.go_to(relisted(target, edit rng), 0s)
-    expect has_corners_of(button.at(1us), all[first])
-    expect has_corners_of(button.at(299_999us), target)
+    expect has_corners_of(button.at(1us), all[first], 1e-6)
+    expect has_corners_of(button.at(299_999us), target, 1e-6)
     expect not frames(button, 0s).any(frame => crosses_itself(frame) or is_turned_over(frame))
 
     // The check mark is so thin that its outline passes the window's panes before they've closed.
@@ -141,10 +136,10 @@ fn shifted(icon: Icon, shift: Point) -> Icon {
 test "an icon that only slides keeps its shape, even if it's redirected" {
   var rng = random.new(1)
   icon = each(demo_icons())
-  var button = Morph.new(icon, Options { easing: :linear })
+  var button = Morph.new(icon, linear)
   button.go_to(relisted(shifted(icon, Point { x: 4.0, y: 0.0 }), edit rng), 0s)
   button.go_to(relisted(shifted(icon, Point { x: 0.0, y: 4.0 }), edit rng), 150ms)
   frame = button.at(300ms)
   expect frame.point_count() == icon.point_count()
-  expect has_corners_of(frame, shifted(icon, Point { x: 1.0, y: 2.0 }))
+  expect has_corners_of(frame, shifted(icon, Point { x: 1.0, y: 2.0 }), 1e-6)
 }
