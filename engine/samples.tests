@@ -23,6 +23,8 @@ pub fn solid(outlines: [Ring]) -> Icon {
   Icon { pieces: outlines.map(outline => Piece { outline }) }
 }
 
+pub fn both(icon: Icon, other: Icon) -> Icon { Icon { pieces: icon.pieces + other.pieces } }
+
 pub fn donut() -> Icon {
   Icon {
     pieces: [Piece { outline: round(12.0, 12.0, 9.0, 24), holes: [round(12.0, 12.0, 6.0, 16)] }],
@@ -42,6 +44,10 @@ pub fn with_each_point(icon: Icon, change: fn(Point) -> Point) -> Icon {
   }
 
   changed
+}
+
+pub fn slid(icon: Icon, x: F64, y: F64) -> Icon {
+  with_each_point(icon, point => point + Point { x, y })
 }
 
 // Turns an icon clockwise and scales it, both about (12, 12), and then shifts it.

@@ -3,7 +3,7 @@ import morph { Icon, Options, Piece, Point, Ring, ring }
 import random
 import ../demo/icons { play, star, stop }
 import ../engine/geometry { Bounds }
-import ../engine/samples { box, relisted, round, solid, with_each_point }
+import ../engine/samples { both, box, relisted, round, slid, solid, with_each_point }
 import ../engine/screen { shows, stray }
 import ./buttons { clicked, frames }
 
@@ -14,12 +14,8 @@ fn bars() -> Icon {
   ])
 }
 
-fn slid(icon: Icon, x: F64, y: F64 = 0.0) -> Icon {
-  with_each_point(icon, point => point + Point { x, y })
-}
-
 test "an × stays still as it gains or loses a badge" {
-  badged = Icon { pieces: bars().pieces + solid([box(20.0, 0.0, 23.0, 3.0)]).pieces }
+  badged = both(bars(), solid([box(20.0, 0.0, 23.0, 3.0)]))
   (from, to) = each((bars(), badged), (badged, bars()))
   button = clicked(from, [(0ms, to)], Options { turning: each(true, false) })
   expect frames(button, 0ms).all(frame => shows(frame, bars()))
@@ -32,8 +28,8 @@ test "one bar stays still while the other grows" {
 }
 
 test "an × slides with turning off" {
-  button = clicked(bars(), [(0ms, slid(bars(), 1.0))], Options { turning: false })
-  expect shows(button.at(150ms), slid(bars(), 0.5))
+  button = clicked(bars(), [(0ms, slid(bars(), 1.0, 0.0))], Options { turning: false })
+  expect shows(button.at(150ms), slid(bars(), 0.5, 0.0))
 }
 
 test "an × that's taken back at 20ms goes straight home" {
@@ -82,7 +78,7 @@ test "rings in one box each go the short way in a small change" (seed: u64, turn
   to = with_each_point(icon, point => point + Point { x: rng.float(), y: rng.float() } * bend)
   (x, y) = (F64(rng.below(3)), rng.float())
   badge = solid([box(40.0, 0.0, 43.0, 3.0)][..rng.below(2)])
-  target = Icon { pieces: slid(to, x, y).pieces + badge.pieces }
+  target = both(slid(to, x, y), badge)
   button = clicked(from, [(0ms, relisted(target, edit rng))], Options { turning })
   expect shows(button.at(150ms), slid(icon, x / 2.0, y / 2.0), 0.1)
 }

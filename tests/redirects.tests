@@ -2,7 +2,7 @@
 import morph { Icon, Options, Piece, Point, ring }
 import random
 import ../demo/icons { grid, radio_off, stop }
-import ../engine/samples { box, relisted, round, solid, turned, with_each_point }
+import ../engine/samples { both, box, relisted, round, solid, turned, with_each_point }
 import ../engine/screen { all_points, has_corner, is_near, shows, shows_only, spans }
 import ./buttons { clicked, linear }
 
@@ -10,7 +10,7 @@ import ./buttons { clicked, linear }
 fn clock(hour: F64, minute: F64) -> Icon {
   short = ring([(11.0, 13.0), (11.0, 7.0), (12.0, 6.0), (13.0, 7.0), (13.0, 13.0)])
   long = ring([(11.4, 13.0), (11.4, 4.0), (12.0, 3.0), (12.6, 4.0), (12.6, 13.0)])
-  Icon { pieces: turned(solid([short]), hour).pieces + turned(solid([long]), minute).pieces }
+  both(turned(solid([short]), hour), turned(solid([long]), minute))
 }
 
 test "a clock's hands turn back when their turn is taken back halfway" {

@@ -3,11 +3,9 @@ import morph { Icon, Morph, Options, Point, ring }
 import random
 import ../demo/icons { menu, radio_on, stop }
 import ../engine/geometry { signed_area }
-import ../engine/samples { box, doodle, relisted, round, solid, tilted_polygon, with_each_point }
+import ../engine/samples { both, box, doodle, relisted, round, slid, solid, tilted_polygon }
 import ../engine/screen { shows, shows_only }
 import ./buttons { clicked, frames }
-
-fn both(icon: Icon, other: Icon) -> Icon { Icon { pieces: icon.pieces + other.pieces } }
 
 test "a square stays still as it loses its underline and gains a badge" {
   underlined = both(stop(), solid([box(3.0, 23.0, 21.0, 25.0)]))
@@ -45,17 +43,13 @@ test "a square stays still while the point limit makes its underline shrink away
   expect shows_only(Icon { pieces: filled }, stop())
 }
 
-fn lowered(icon: Icon, by: F64) -> Icon {
-  with_each_point(icon, point => point + Point { x: 0.0, y: by })
-}
-
 test "with turning off, all of a menu slides, though two bars land where others were" {
-  button = clicked(menu(), [(0ms, lowered(menu(), 5.0))], Options { turning: false })
-  expect shows(button.at(150ms), lowered(menu(), 2.5))
+  button = clicked(menu(), [(0ms, slid(menu(), 0.0, 5.0))], Options { turning: false })
+  expect shows(button.at(150ms), slid(menu(), 0.0, 2.5))
 }
 
 test "with turning on, those two bars stay still" {
-  button = clicked(menu(), [(0ms, lowered(menu(), 5.0))])
+  button = clicked(menu(), [(0ms, slid(menu(), 0.0, 5.0))])
   expect frames(button, 0ms).all(frame => shows(frame, Icon { pieces: menu().pieces[1..] }))
 }
 

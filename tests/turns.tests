@@ -1,10 +1,10 @@
 // What turns, and how, in the frames that a caller gets.
-import morph { Easing, Icon, Morph, Options, Piece, Point, ring }
+import morph { Easing, Icon, Morph, Options, Piece, Point, Ring, ring }
 import random
 import ../demo/icons { check, grid, left, pause, play, right, stop, up }
-import ../engine/canonical { canonical, canonical_piece }
+import ../engine/canonical { canonical }
 import ../engine/samples {
-  blend, box, donut, doodle, relisted, round, solid, turned, with_each_point,
+  blend, both, box, donut, doodle, relisted, round, slid, solid, turned, with_each_point,
 }
 import ../engine/screen { all_points, has_corner, is_near, matches, spans }
 import ../engine/simplify { simplify }
@@ -68,17 +68,13 @@ test "a triangle and a bar turn as one body" {
 }
 
 test "a square turns and shrinks in proportion" {
-  square = solid([box(6.0, 6.0, 18.0, 18.0)])
-  expect matches(
-    clicked(square, [(0ms, turned(square, 30.0, 0.5))], linear).at(150ms),
-    turned(square, 15.0, 0.75),
-  )
+  halfway = clicked(stop(), [(0ms, turned(stop(), 30.0, 0.5))], linear).at(150ms)
+  expect matches(halfway, turned(stop(), 15.0, 0.75))
 }
 
 test "with turning off, or with no turned copy, the frames are those of a blend" {
-  square = solid([box(6.0, 6.0, 18.0, 18.0)])
   (from, to, turning) = each(
-    (square, turned(square, 30.0, 0.5), false),
+    (stop(), turned(stop(), 30.0, 0.5), false),
     (left(), right(), false),
     (play(), pause(), true),
     (check(), with_each_point(check(), point => Point { ..point, x: 24.0 - point.x }), true),
@@ -121,24 +117,22 @@ test "a body keeps its shape, however it's redirected among its copies" (
   }
 }
 
-fn frame_piece(inset: F64 = 1.0) -> Piece {
-  Piece { outline: box(0.0, 0.0, 24.0, 24.0), holes: [box(inset, 1.0, 23.0, 23.0)] }
+fn border(hole: Ring = box(1.0, 1.0, 23.0, 23.0)) -> Icon {
+  Icon { pieces: [Piece { outline: box(0.0, 0.0, 24.0, 24.0), holes: [hole] }] }
 }
 
-fn beside(piece: Piece, icon: Icon) -> Icon { Icon { pieces: [piece] + icon.pieces } }
-
-fn has_piece(icon: Icon, piece: Piece) -> Bool {
-  canonical(icon).pieces.has(canonical_piece(piece))
+fn has_exact_border(frame: Icon) -> Bool {
+  canonical(frame).pieces.has(canonical(border()).pieces[0])
 }
 
 test "a frame that's in both icons stays still, though the whole icon is a turned copy" {
-  var button = clicked(beside(frame_piece(), left()), [(0ms, beside(frame_piece(), up()))], linear)
-  expect matches(button.at(150ms), beside(frame_piece(), turned(left(), 45.0)))
-  expect has_piece(button.at(each(1us, 100ms, 299ms)), frame_piece())
+  var button = clicked(both(border(), left()), [(0ms, both(border(), up()))], linear)
+  expect matches(button.at(150ms), both(border(), turned(left(), 45.0)))
+  expect has_exact_border(button.at(each(1us, 100ms, 299ms)))
 
-  button.go_to(beside(frame_piece(), right()), 100ms)
-  expect matches(button.at(250ms), beside(frame_piece(), turned(left(), 105.0)))
-  expect has_piece(button.at(250ms), frame_piece())
+  button.go_to(both(border(), right()), 100ms)
+  expect matches(button.at(250ms), both(border(), turned(left(), 105.0)))
+  expect has_exact_border(button.at(250ms))
 }
 
 test "a frame that differs by rounding stays still, and one that differs by more turns" {
@@ -146,27 +140,23 @@ test "a frame that differs by rounding stays still, and one that differs by more
   (inset, degrees, hole) =
     each((1.01, 0.0, box(1.005, 1.0, 23.0, 23.0)), (1.04, 45.0, box(1.0, 1.0, 23.0, 22.98)))
 
-  halfway = clicked(
-    beside(frame_piece(), left()),
-    [(0ms, beside(frame_piece(inset), up()))],
-    linear,
-  ).at(150ms)
-  frame = turned(Icon { pieces: [Piece { ..frame_piece(), holes: [hole] }] }, degrees).pieces[0]
-  expect matches(halfway, beside(frame, turned(left(), 45.0)))
+  to = both(border(box(inset, 1.0, 23.0, 23.0)), up())
+  halfway = clicked(both(border(), left()), [(0ms, to)], linear).at(150ms)
+  expect matches(halfway, both(turned(border(hole), degrees), turned(left(), 45.0)))
 }
 
 test "the pieces that aren't set aside turn together, with the whole limit in use" {
-  still = Piece { outline: each(box(0.0, 0.0, 3.0, 1.0), box(2.0, 2.0, 2.0, 2.0)) }
-  from = beside(still, pause())
+  still = solid([each(box(0.0, 0.0, 3.0, 1.0), box(2.0, 2.0, 2.0, 2.0))])
+  from = both(still, pause())
   options = Options { ..linear, max_points: 12 }
-  halfway = clicked(from, [(0ms, beside(still, turned(pause(), 60.0)))], options).at(150ms)
-  expect matches(canonical(halfway), canonical(beside(still, turned(pause(), 30.0))))
+  halfway = clicked(from, [(0ms, both(still, turned(pause(), 60.0)))], options).at(150ms)
+  expect matches(canonical(halfway), canonical(both(still, turned(pause(), 30.0))))
 }
 
 test "the whole icon turns if what's left after setting a piece aside isn't a copy" {
   // The second square lands where the first was.
   corner = solid([box(2.0, 2.0, 6.0, 6.0), box(2.0, 18.0, 6.0, 22.0)])
-  from = Icon { pieces: corner.pieces + left().pieces }
+  from = both(corner, left())
   expect matches(clicked(from, [(0ms, turned(from, 90.0))], linear).at(150ms), turned(from, 45.0))
 }
 
@@ -175,7 +165,7 @@ fn bracket() -> Icon {
 }
 
 test "a bracket turns alone, while a square changes as it does with turning off" {
-  from = beside(Piece { outline: box(14.0, 14.0, 20.0, 20.0) }, bracket())
+  from = both(solid([box(14.0, 14.0, 20.0, 20.0)]), bracket())
   to = solid([
     ring([(8.0, 8.0), (5.0, 8.0), (5.0, 10.0), (10.0, 10.0), (10.0, 5.0), (8.0, 5.0)]),
     ring([(14.0, 14.0), (20.0, 17.0), (14.0, 20.0)]),
@@ -187,19 +177,12 @@ test "a bracket turns alone, while a square changes as it does with turning off"
   expect halfway.pieces.has(square)
 
   // `turned` works about (12, 12), and the pivot is (7.5, 7.5).
-  centered = turned(bracket(), 0.0, 1.0, Point { x: 4.5, y: 4.5 })
-  expect [90.0, -90.0].any(degrees => {
-    matches(halfway, beside(square, turned(centered, degrees, 1.0, Point { x: -4.5, y: -4.5 })))
-  })
-
+  poses = [90.0, -90.0].map(degrees => slid(turned(slid(bracket(), 4.5, 4.5), degrees), -4.5, -4.5))
+  expect poses.any(pose => matches(halfway, both(Icon { pieces: [square] }, pose)))
   expect matches(clicked(to, [(0ms, from)], linear).at(150ms), halfway)
 }
 
-const aside = Point { x: 40.0, y: 0.0 }
-
-fn with_aside(icon: Icon, other: Icon) -> Icon {
-  Icon { pieces: icon.pieces + with_each_point(other, point => point + aside).pieces }
-}
+fn with_aside(icon: Icon, other: Icon) -> Icon { both(icon, slid(other, 40.0, 0.0)) }
 
 // Returns the two icons that `with_aside` put together.
 fn sides(frame: Icon) -> (Icon, Icon) {
@@ -221,8 +204,7 @@ test "a piece doesn't turn without its holes, or if it splits" {
     pieces: [Piece { ..turned(play(), 20.0).pieces[0], holes: holed.pieces[0].holes }],
   }
 
-  square = solid([box(6.0, 6.0, 18.0, 18.0)])
-  (from, to) = each((holed, tilted), (square, grid()), (grid(), square))
+  (from, to) = each((holed, tilted), (stop(), grid()), (grid(), stop()))
   expect clicked(from, [(0ms, to)], linear).at(150ms) == blend(from, to).at(0.5)
 }
 
@@ -230,12 +212,8 @@ test "a piece that turns alone takes the whole duration, however tight the limit
   circle = solid([round(12.0, 12.0, 10.0, 36)])
   options = Options { ..linear, max_points: 9 + each(1024, 60, 44, 40) }
   button = clicked(with_aside(left(), circle), [(0ms, with_aside(up(), donut()))], options)
-  others = clicked(with_aside(solid([]), circle), [(0ms, with_aside(solid([]), donut()))], Options {
-    ..options,
-    max_points: options.max_points - 9,
-    turning: false,
-  })
-
+  plain = Options { ..options, max_points: options.max_points - 9, turning: false }
+  others = clicked(with_aside(solid([]), circle), [(0ms, with_aside(solid([]), donut()))], plain)
   for ms in 1..300 by 13 {
     (arrow, rest) = sides(button.at(ms * 1ms))
     expect matches(arrow, turned(left(), 0.3 * F64(ms))) and rest == others.at(ms * 1ms)

@@ -2,10 +2,10 @@
 //
 // A concave outline can cross itself on its way to another (see the README's limits), so each test
 // of crossing names the icons that it holds for.
-import morph { Icon, Morph, Point, Ring }
+import morph { Icon, Morph, Ring }
 import random
 import ../demo/icons
-import ../engine/samples { relisted, solid, tilted_polygon }
+import ../engine/samples { relisted, slid, solid, tilted_polygon }
 import ../engine/screen { crosses, has_corners_of }
 import ./buttons { frames, linear }
 
@@ -121,25 +121,13 @@ test "a frame that crosses itself by accident isn't reversed, though that would 
   expect never_turns_over(each(509, 2228, 8771))
 }
 
-fn shifted(icon: Icon, shift: Point) -> Icon {
-  var moved = copy icon
-  for edit piece in moved.pieces {
-    for edit point in piece.outline { point += shift }
-    for edit hole in piece.holes {
-      for edit point in hole { point += shift }
-    }
-  }
-
-  moved
-}
-
 test "an icon that only slides keeps its shape, even if it's redirected" {
   var rng = random.new(1)
   icon = each(demo_icons())
   var button = Morph.new(icon, linear)
-  button.go_to(relisted(shifted(icon, Point { x: 4.0, y: 0.0 }), edit rng), 0s)
-  button.go_to(relisted(shifted(icon, Point { x: 0.0, y: 4.0 }), edit rng), 150ms)
+  button.go_to(relisted(slid(icon, 4.0, 0.0), edit rng), 0s)
+  button.go_to(relisted(slid(icon, 0.0, 4.0), edit rng), 150ms)
   frame = button.at(300ms)
   expect frame.point_count() == icon.point_count()
-  expect has_corners_of(frame, shifted(icon, Point { x: 1.0, y: 2.0 }), 1e-6)
+  expect has_corners_of(frame, slid(icon, 1.0, 2.0), 1e-6)
 }
