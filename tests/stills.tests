@@ -1,11 +1,12 @@
 // A piece that's the same, and in the same place, in both icons stays still.
-import morph { Icon, Morph, Options, Point, ring }
+import morph { Icon, Morph, Options, Piece, Point, Ring, ring }
 import random
-import ../demo/icons { menu, radio_on, stop }
+import ../demo/icons { left, menu, pause, radio_on, right, stop, up }
+import ../engine/canonical { canonical }
 import ../engine/geometry { signed_area }
-import ../engine/samples { both, box, doodle, relisted, round, slid, solid, tilted_polygon }
-import ../engine/screen { shows, shows_only }
-import ./buttons { clicked, frames }
+import ../engine/samples { both, box, doodle, relisted, round, slid, solid, tilted_polygon, turned }
+import ../engine/screen { matches, shows, shows_only }
+import ./buttons { clicked, frames, linear }
 
 test "a square stays still as it loses its underline and gains a badge" {
   underlined = both(stop(), solid([box(3.0, 23.0, 21.0, 25.0)]))
@@ -79,4 +80,47 @@ test "shared pieces never move, whatever the decorations, clicks and options" (
     for ms in [1, 150, 299] { expect shows(button.at(now + ms * 1ms), common, 1e-9) }
     now += rng.below([20, 330][rng.below(2)]) * 1ms
   }
+}
+
+fn border(hole: Ring = box(1.0, 1.0, 23.0, 23.0)) -> Icon {
+  Icon { pieces: [Piece { outline: box(0.0, 0.0, 24.0, 24.0), holes: [hole] }] }
+}
+
+fn has_exact_border(frame: Icon) -> Bool {
+  canonical(frame).pieces.has(canonical(border()).pieces[0])
+}
+
+test "a border that's in both icons stays still, though the whole icon is a turned copy" {
+  var button = clicked(both(border(), left()), [(0ms, both(border(), up()))], linear)
+  expect matches(button.at(150ms), both(border(), turned(left(), 45.0)))
+  expect has_exact_border(button.at(each(1us, 100ms, 299ms)))
+
+  button.go_to(both(border(), right()), 100ms)
+  expect matches(button.at(250ms), both(border(), turned(left(), 105.0)))
+  expect has_exact_border(button.at(250ms))
+}
+
+test "a border that differs by rounding stays still, and one that differs by more turns" {
+  // If it turns, the side that ends up thicker is the one that began at the bottom.
+  (inset, degrees, hole) =
+    each((1.01, 0.0, box(1.005, 1.0, 23.0, 23.0)), (1.04, 45.0, box(1.0, 1.0, 23.0, 22.98)))
+
+  to = both(border(box(inset, 1.0, 23.0, 23.0)), up())
+  halfway = clicked(both(border(), left()), [(0ms, to)], linear).at(150ms)
+  expect matches(halfway, both(turned(border(hole), degrees), turned(left(), 45.0)))
+}
+
+test "beside a still piece, the others turn together, with the whole limit in use" {
+  still = solid([each(box(0.0, 0.0, 3.0, 1.0), box(2.0, 2.0, 2.0, 2.0))])
+  from = both(still, pause())
+  options = Options { ..linear, max_points: 12 }
+  halfway = clicked(from, [(0ms, both(still, turned(pause(), 60.0)))], options).at(150ms)
+  expect matches(canonical(halfway), canonical(both(still, turned(pause(), 30.0))))
+}
+
+test "the whole icon turns if a piece lands where another was, and the rest isn't a copy" {
+  // The second square lands where the first was.
+  corner = solid([box(2.0, 2.0, 6.0, 6.0), box(2.0, 18.0, 6.0, 22.0)])
+  from = both(corner, left())
+  expect matches(clicked(from, [(0ms, turned(from, 90.0))], linear).at(150ms), turned(from, 45.0))
 }

@@ -1,5 +1,5 @@
 // What turns, and how, in the frames that a caller gets.
-import morph { Easing, Icon, Morph, Options, Piece, Point, Ring, ring }
+import morph { Easing, Icon, Morph, Options, Piece, Point, ring }
 import random
 import ../demo/icons { check, grid, left, pause, play, right, stop, up }
 import ../engine/canonical { canonical }
@@ -115,49 +115,6 @@ test "a body keeps its shape, however it's redirected among its copies" (
     now += (1 + rng.below(320)) * 1ms
     expect is_near(proportions(button.at(now)), proportions(icon), 1e-9)
   }
-}
-
-fn border(hole: Ring = box(1.0, 1.0, 23.0, 23.0)) -> Icon {
-  Icon { pieces: [Piece { outline: box(0.0, 0.0, 24.0, 24.0), holes: [hole] }] }
-}
-
-fn has_exact_border(frame: Icon) -> Bool {
-  canonical(frame).pieces.has(canonical(border()).pieces[0])
-}
-
-test "a frame that's in both icons stays still, though the whole icon is a turned copy" {
-  var button = clicked(both(border(), left()), [(0ms, both(border(), up()))], linear)
-  expect matches(button.at(150ms), both(border(), turned(left(), 45.0)))
-  expect has_exact_border(button.at(each(1us, 100ms, 299ms)))
-
-  button.go_to(both(border(), right()), 100ms)
-  expect matches(button.at(250ms), both(border(), turned(left(), 105.0)))
-  expect has_exact_border(button.at(250ms))
-}
-
-test "a frame that differs by rounding stays still, and one that differs by more turns" {
-  // If it turns, the side that ends up thicker is the one that began at the bottom.
-  (inset, degrees, hole) =
-    each((1.01, 0.0, box(1.005, 1.0, 23.0, 23.0)), (1.04, 45.0, box(1.0, 1.0, 23.0, 22.98)))
-
-  to = both(border(box(inset, 1.0, 23.0, 23.0)), up())
-  halfway = clicked(both(border(), left()), [(0ms, to)], linear).at(150ms)
-  expect matches(halfway, both(turned(border(hole), degrees), turned(left(), 45.0)))
-}
-
-test "the pieces that aren't set aside turn together, with the whole limit in use" {
-  still = solid([each(box(0.0, 0.0, 3.0, 1.0), box(2.0, 2.0, 2.0, 2.0))])
-  from = both(still, pause())
-  options = Options { ..linear, max_points: 12 }
-  halfway = clicked(from, [(0ms, both(still, turned(pause(), 60.0)))], options).at(150ms)
-  expect matches(canonical(halfway), canonical(both(still, turned(pause(), 30.0))))
-}
-
-test "the whole icon turns if what's left after setting a piece aside isn't a copy" {
-  // The second square lands where the first was.
-  corner = solid([box(2.0, 2.0, 6.0, 6.0), box(2.0, 18.0, 6.0, 22.0)])
-  from = both(corner, left())
-  expect matches(clicked(from, [(0ms, turned(from, 90.0))], linear).at(150ms), turned(from, 45.0))
 }
 
 fn bracket() -> Icon {
