@@ -59,6 +59,17 @@ pub fn turned(icon: Icon, degrees: F64, scale: F64 = 1.0, shift: Point = Point.z
   })
 }
 
+// Puts a second icon well to the right of the first.
+pub fn with_aside(icon: Icon, other: Icon) -> Icon { both(icon, slid(other, 40.0, 0.0)) }
+
+// Returns the two icons that `with_aside` put together.
+pub fn sides(frame: Icon) -> (Icon, Icon) {
+  (
+    Icon { pieces: frame.pieces.filter(piece => piece.outline[0].x < 32.0) },
+    Icon { pieces: frame.pieces.filter(piece => piece.outline[0].x >= 32.0) },
+  )
+}
+
 // The movement between two icons when nothing turns, stays still or runs the other way.
 pub fn blend(from: Icon, to: Icon) -> Tween { match_icons(from, to).blend(has_lobes: false) }
 

@@ -1,10 +1,159 @@
 // What's turning goes on turning, and keeps its shape, when it's redirected.
-import morph { Icon, Options, Piece, Point, ring }
+import morph { Easing, Icon, Morph, Options, Piece, Point, ring }
 import random
-import ../demo/icons { grid, radio_off, stop }
-import ../engine/samples { both, box, relisted, round, solid, turned, with_each_point }
-import ../engine/screen { all_points, has_corner, is_near, shows, shows_only, spans }
+import ../demo/icons { check, grid, left, pause, play, radio_off, right, stop, up }
+import ../engine/canonical { canonical }
+import ../engine/samples {
+  blend, both, box, relisted, round, sides, solid, turned, with_aside, with_each_point,
+}
+import ../engine/screen { all_points, has_corner, is_near, matches, shows, shows_only, spans }
+import ../engine/simplify { simplify }
 import ./buttons { clicked, linear }
+
+test "a redirected arrow turns on from where it is, by the smallest angle" {
+  (target, x, y) = each((right(), 14.07, 4.27), (left(), 4.27, 9.93))
+  var button = clicked(left(), [(0ms, up())], linear)
+  button.go_to(target, 100ms)
+  expect has_corner(button.at(250ms), x, y)
+}
+
+test "an arrow that's redirected to something else changes from what's visible" {
+  var button = clicked(left(), [(0ms, up())], Options { ..linear, tolerance: 0.0 })
+  visible = button.at(100ms)
+  button.go_to(pause(), 100ms)
+  expect button.at(250ms) == blend(visible, pause()).at(0.5)
+}
+
+test "a disc with an arrow for a hole keeps its shape through a dozen clicks" (seed: u64) {
+  var rng = random.new(seed)
+  discs = [left(), up(), right()].map(arrow => Icon {
+    pieces: [Piece { outline: round(12.0, 12.0, 10.0, 200), holes: [arrow.pieces[0].outline] }],
+  })
+
+  var button = Morph.new(discs[0], linear), chosen = 0
+  for click in 0..12 {
+    chosen = (chosen + 1 + rng.below(2)) % 3
+    button.go_to(discs[chosen], click * 70ms)
+    for ms in 10..=70 by 20 {
+      frame = button.at(click * 70ms + ms * 1ms)
+      expect frame.point_count() == 209
+      expect frame.pieces[0].outline.all(point => (point - 12.0).length().is_near(10.0, 0.02))
+      expect is_near(spans(frame.pieces[0].holes[0]), spans(left().pieces[0].outline), 0.02)
+    }
+  }
+}
+
+// Returns the distances between all of an icon's corners, as shares of the longest.
+fn proportions(icon: Icon) -> List<F64> {
+  all = spans(all_points(icon))
+  all.map(span => span / all[all.size - 1])
+}
+
+fn any_copy(icon: Icon, edit rng: random.Rng) -> Icon {
+  shift = Point { x: rng.float(), y: rng.float() } * 10.0
+  relisted(turned(icon, rng.float() * 360.0, 0.3 + rng.float(), shift), edit rng)
+}
+
+test "a body keeps its shape, however it's redirected among its copies" (
+  seed: u64,
+  easing: Easing,
+) {
+  var rng = random.new(seed)
+
+  // Its dents, its hole and its second piece are all finer than the tolerance.
+  rough = Piece { outline: round(9.0, 9.0, 6.0, 14, dent: 0.95), holes: [box(7.0, 7.0, 7.1, 7.2)] }
+  icon = Icon { pieces: [rough, Piece { outline: box(20.0, 3.0, 20.2, 3.1) }] + left().pieces }
+  options = Options { easing, tolerance: 1.0, max_points: icon.point_count() }
+  var button = Morph.new(icon, options), now = 0s
+  for _ in 0..12 {
+    target = any_copy(icon, edit rng)
+    button.go_to(target, now)
+    expect button.at(now + 300ms) == target
+    now += (1 + rng.below(320)) * 1ms
+    expect is_near(proportions(button.at(now)), proportions(icon), 1e-9)
+  }
+}
+
+test "rounded copies go on turning, and stay as alike as they were" (seed: u64) {
+  var rng = random.new(seed)
+  icon = [left(), check(), solid([round(12.0, 12.0, 9.0, 16, dent: 0.6)])][rng.below(3)]
+  options = Options { max_points: icon.point_count() }
+  var button = Morph.new(icon, options), now = 0s
+  for _ in 0..30 {
+    // Any two of these are within 0.5% of each other.
+    rounded = with_each_point(icon, p => p + Point { x: rng.float(), y: rng.float() } * 0.06)
+    button.go_to(any_copy(rounded, edit rng), now)
+    now += (1 + rng.below(200)) * 1ms
+    expect is_near(proportions(button.at(now)), proportions(icon), 0.01)
+  }
+}
+
+test "a shape that's only nearly symmetric goes on turning, whichever fit it takes" (seed: u64) {
+  var rng = random.new(seed)
+  squash = 1.0 - 0.15 * rng.float()
+  icon = with_each_point(solid([round(12.0, 12.0, 10.0, 4 + rng.below(100))]), point => Point {
+    ..point,
+    y: point.y * squash,
+  })
+
+  // A change that didn't turn would have to add points, or drop some as too fine.
+  var button = Morph.new(icon, Options { tolerance: 1.0 }), now = 0s
+  for _ in 0..20 {
+    button.go_to(any_copy(icon, edit rng), now)
+    now += (1 + rng.below(200)) * 1ms
+    expect button.at(now).point_count() == icon.point_count()
+  }
+}
+
+test "corners that only floating point tells apart don't stop a turn" (seed: u64) {
+  var rng = random.new(seed)
+
+  // This is how a ring closes if it's drawn by sines and cosines. Turning it merges the two or not.
+  icon = solid([left().pieces[0].outline + [Point { x: 20.0, y: F64(11.0).nextafter(12.0) }]])
+  var button = Morph.new(icon, linear), degrees = 0.0
+  for click in 0..8 {
+    goal = degrees + 20.0 + rng.float() * 150.0
+    button.go_to(turned(icon, goal), click * 150ms)
+    degrees = (degrees + goal) / 2.0
+    expect matches(button.at((click + 1) * 150ms), turned(left(), degrees))
+  }
+}
+
+test "a piece that turns alone keeps its detail, and the others change as ever" (seed: u64) {
+  var rng = random.new(seed)
+  rough = Icon {
+    pieces: [
+      Piece { outline: round(12.0, 12.0, 9.0, 14, dent: 0.95), holes: [box(7.0, 7.0, 7.1, 7.2)] },
+    ],
+  }
+
+  others = [play(), solid([round(12.0, 12.0, 7.0, 30)]), pause()]
+  options = Options { ..linear, tolerance: 1.0 }
+  var button = Morph.new(with_aside(rough, others[0]), options), now = 0s
+  for click in 1..8 {
+    target = with_aside(turned(rough, rng.float() * 360.0), others[click % 3])
+    visible = button.at(now)
+    plain =
+      blend(simplify(canonical(visible), if button.is_moving(now) { 1.0 } else { 0.0 }), target)
+    button.go_to(relisted(target, edit rng), now)
+    (alone, rest) = sides(button.at(now + 150ms))
+    expect is_near(proportions(alone), proportions(rough), 1e-9)
+    expect matches(rest, sides(plain.at(0.5)).1)
+    now += (60 + rng.below(260)) * 1ms
+  }
+}
+
+test "a piece that's smaller than the tolerance turns on alone" {
+  small = turned(left(), 0.0, 0.04)
+  var button = clicked(
+    with_aside(small, play()),
+    [(0ms, with_aside(turned(small, 90.0), stop()))],
+    Options { ..linear, tolerance: 1.0 },
+  )
+
+  button.go_to(with_aside(turned(small, 180.0), each(play(), pause())), 100ms)
+  expect matches(sides(button.at(250ms)).0, turned(small, 105.0))
+}
 
 // The hands are turned clockwise from 12:00 by so many degrees.
 fn clock(hour: F64, minute: F64) -> Icon {

@@ -1,13 +1,12 @@
 // What turns, and how, in the frames that a caller gets.
-import morph { Easing, Icon, Morph, Options, Piece, Point, ring }
+import morph { Icon, Morph, Options, Piece, Point, ring }
 import random
 import ../demo/icons { check, grid, left, pause, play, right, stop, up }
-import ../engine/canonical { canonical }
 import ../engine/samples {
-  blend, both, box, donut, doodle, relisted, round, slid, solid, turned, with_each_point,
+  blend, both, box, donut, doodle, relisted, round, sides, slid, solid, turned, with_aside,
+  with_each_point,
 }
-import ../engine/screen { all_points, has_corner, is_near, matches, spans }
-import ../engine/simplify { simplify }
+import ../engine/screen { has_corner, matches }
 import ./buttons { clicked, linear }
 
 test "left turns a quarter clockwise to up" {
@@ -24,39 +23,6 @@ test "left and right swing to and fro, at any limit and however they're listed" 
   for (from, to) in [(left(), right()), (right(), left())] {
     button = clicked(relisted(from, edit rng), [(0ms, relisted(to, edit rng))], options)
     expect matches(button.at(150ms), expected)
-  }
-}
-
-test "a redirected arrow turns on from where it is, by the smallest angle" {
-  (target, x, y) = each((right(), 14.07, 4.27), (left(), 4.27, 9.93))
-  var button = clicked(left(), [(0ms, up())], linear)
-  button.go_to(target, 100ms)
-  expect has_corner(button.at(250ms), x, y)
-}
-
-test "an arrow that's redirected to something else changes from what's visible" {
-  var button = clicked(left(), [(0ms, up())], Options { ..linear, tolerance: 0.0 })
-  visible = button.at(100ms)
-  button.go_to(pause(), 100ms)
-  expect button.at(250ms) == blend(visible, pause()).at(0.5)
-}
-
-test "a disc with an arrow for a hole keeps its shape through a dozen clicks" (seed: u64) {
-  var rng = random.new(seed)
-  discs = [left(), up(), right()].map(arrow => Icon {
-    pieces: [Piece { outline: round(12.0, 12.0, 10.0, 200), holes: [arrow.pieces[0].outline] }],
-  })
-
-  var button = Morph.new(discs[0], linear), chosen = 0
-  for click in 0..12 {
-    chosen = (chosen + 1 + rng.below(2)) % 3
-    button.go_to(discs[chosen], click * 70ms)
-    for ms in 10..=70 by 20 {
-      frame = button.at(click * 70ms + ms * 1ms)
-      expect frame.point_count() == 209
-      expect frame.pieces[0].outline.all(point => (point - 12.0).length().is_near(10.0, 0.02))
-      expect is_near(spans(frame.pieces[0].holes[0]), spans(left().pieces[0].outline), 0.02)
-    }
   }
 }
 
@@ -86,37 +52,6 @@ test "with turning off, or with no turned copy, the frames are those of a blend"
   }
 }
 
-// Returns the distances between all of an icon's corners, as shares of the longest.
-fn proportions(icon: Icon) -> List<F64> {
-  all = spans(all_points(icon))
-  all.map(span => span / all[all.size - 1])
-}
-
-fn any_copy(icon: Icon, edit rng: random.Rng) -> Icon {
-  shift = Point { x: rng.float(), y: rng.float() } * 10.0
-  relisted(turned(icon, rng.float() * 360.0, 0.3 + rng.float(), shift), edit rng)
-}
-
-test "a body keeps its shape, however it's redirected among its copies" (
-  seed: u64,
-  easing: Easing,
-) {
-  var rng = random.new(seed)
-
-  // Its dents, its hole and its second piece are all finer than the tolerance.
-  rough = Piece { outline: round(9.0, 9.0, 6.0, 14, dent: 0.95), holes: [box(7.0, 7.0, 7.1, 7.2)] }
-  icon = Icon { pieces: [rough, Piece { outline: box(20.0, 3.0, 20.2, 3.1) }] + left().pieces }
-  options = Options { easing, tolerance: 1.0, max_points: icon.point_count() }
-  var button = Morph.new(icon, options), now = 0s
-  for _ in 0..12 {
-    target = any_copy(icon, edit rng)
-    button.go_to(target, now)
-    expect button.at(now + 300ms) == target
-    now += (1 + rng.below(320)) * 1ms
-    expect is_near(proportions(button.at(now)), proportions(icon), 1e-9)
-  }
-}
-
 fn bracket() -> Icon {
   solid([ring([(5.0, 10.0), (7.0, 10.0), (7.0, 7.0), (10.0, 7.0), (10.0, 5.0), (5.0, 5.0)])])
 }
@@ -137,16 +72,6 @@ test "a bracket turns alone, while a square changes as it does with turning off"
   poses = [90.0, -90.0].map(degrees => slid(turned(slid(bracket(), 4.5, 4.5), degrees), -4.5, -4.5))
   expect poses.any(pose => matches(halfway, both(Icon { pieces: [square] }, pose)))
   expect matches(clicked(to, [(0ms, from)], linear).at(150ms), halfway)
-}
-
-fn with_aside(icon: Icon, other: Icon) -> Icon { both(icon, slid(other, 40.0, 0.0)) }
-
-// Returns the two icons that `with_aside` put together.
-fn sides(frame: Icon) -> (Icon, Icon) {
-  (
-    Icon { pieces: frame.pieces.filter(piece => piece.outline[0].x < 32.0) },
-    Icon { pieces: frame.pieces.filter(piece => piece.outline[0].x >= 32.0) },
-  )
 }
 
 test "two pieces turn by angles of their own, with the whole limit in use" {
@@ -174,70 +99,6 @@ test "a piece that turns alone takes the whole duration, however tight the limit
   for ms in 1..300 by 13 {
     (arrow, rest) = sides(button.at(ms * 1ms))
     expect matches(arrow, turned(left(), 0.3 * F64(ms))) and rest == others.at(ms * 1ms)
-  }
-}
-
-test "a piece that turns alone keeps its detail, and the others change as ever" (seed: u64) {
-  var rng = random.new(seed)
-  rough = Icon {
-    pieces: [
-      Piece { outline: round(12.0, 12.0, 9.0, 14, dent: 0.95), holes: [box(7.0, 7.0, 7.1, 7.2)] },
-    ],
-  }
-
-  others = [play(), solid([round(12.0, 12.0, 7.0, 30)]), pause()]
-  options = Options { ..linear, tolerance: 1.0 }
-  var button = Morph.new(with_aside(rough, others[0]), options), now = 0s
-  for click in 1..8 {
-    target = with_aside(turned(rough, rng.float() * 360.0), others[click % 3])
-    visible = button.at(now)
-    plain =
-      blend(simplify(canonical(visible), if button.is_moving(now) { 1.0 } else { 0.0 }), target)
-    button.go_to(relisted(target, edit rng), now)
-    (alone, rest) = sides(button.at(now + 150ms))
-    expect is_near(proportions(alone), proportions(rough), 1e-9)
-    expect matches(rest, sides(plain.at(0.5)).1)
-    now += (60 + rng.below(260)) * 1ms
-  }
-}
-
-test "corners that only floating point tells apart don't stop a turn" (seed: u64) {
-  var rng = random.new(seed)
-
-  // This is how a ring closes if it's drawn by sines and cosines. Turning it merges the two or not.
-  icon = solid([left().pieces[0].outline + [Point { x: 20.0, y: F64(11.0).nextafter(12.0) }]])
-  var button = Morph.new(icon, linear), degrees = 0.0
-  for click in 0..8 {
-    goal = degrees + 20.0 + rng.float() * 150.0
-    button.go_to(turned(icon, goal), click * 150ms)
-    degrees = (degrees + goal) / 2.0
-    expect matches(button.at((click + 1) * 150ms), turned(left(), degrees))
-  }
-}
-
-test "a piece that's smaller than the tolerance turns on alone" {
-  small = turned(left(), 0.0, 0.04)
-  var button = clicked(
-    with_aside(small, play()),
-    [(0ms, with_aside(turned(small, 90.0), stop()))],
-    Options { ..linear, tolerance: 1.0 },
-  )
-
-  button.go_to(with_aside(turned(small, 180.0), each(play(), pause())), 100ms)
-  expect matches(sides(button.at(250ms)).0, turned(small, 105.0))
-}
-
-test "rounded copies go on turning, and stay as alike as they were" (seed: u64) {
-  var rng = random.new(seed)
-  icon = [left(), check(), solid([round(12.0, 12.0, 9.0, 16, dent: 0.6)])][rng.below(3)]
-  options = Options { max_points: icon.point_count() }
-  var button = Morph.new(icon, options), now = 0s
-  for _ in 0..30 {
-    // Any two of these are within 0.5% of each other.
-    rounded = with_each_point(icon, p => p + Point { x: rng.float(), y: rng.float() } * 0.06)
-    button.go_to(any_copy(rounded, edit rng), now)
-    now += (1 + rng.below(200)) * 1ms
-    expect is_near(proportions(button.at(now)), proportions(icon), 0.01)
   }
 }
 
@@ -275,22 +136,5 @@ test "how turned copies are listed changes no frame, even in a tie" (seed: u64) 
     twin.go_to(relisted(icon, edit rng), now)
     if button.is_moving(now + 100ms) { expect twin.at(now + 100ms) == button.at(now + 100ms) }
     now += rng.below(5) * 75ms
-  }
-}
-
-test "a shape that's only nearly symmetric goes on turning, whichever fit it takes" (seed: u64) {
-  var rng = random.new(seed)
-  squash = 1.0 - 0.15 * rng.float()
-  icon = with_each_point(solid([round(12.0, 12.0, 10.0, 4 + rng.below(100))]), point => Point {
-    ..point,
-    y: point.y * squash,
-  })
-
-  // A change that didn't turn would have to add points, or drop some as too fine.
-  var button = Morph.new(icon, Options { tolerance: 1.0 }), now = 0s
-  for _ in 0..20 {
-    button.go_to(any_copy(icon, edit rng), now)
-    now += (1 + rng.below(200)) * 1ms
-    expect button.at(now).point_count() == icon.point_count()
   }
 }
