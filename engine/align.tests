@@ -74,7 +74,7 @@ test "an outline that crosses itself runs whichever way has less travel, and no 
   expect travel(tween.pieces[0].outline).is_near(least, 1e-9)
 }
 
-test "halving the search loses nothing on larger rings" (seed: u64) {
+test "halving the search for an alignment loses nothing on larger rings" (seed: u64) {
   var rng = random.new(seed)
   from = List.filled_by(5, _ => scribble(edit rng)).flat_map(points => points)
   to = List.filled_by(4, _ => scribble(edit rng)).flat_map(points => points)
@@ -106,7 +106,7 @@ fn continues(points: [Point], corners: Ring, edge: Int) -> Bool {
   model_gap(point, corners, edge) <= 1e-9 and continues(points[1..], corners, edge)
 }
 
-test "both rings keep their corners in order, and gain points only on their edges" (seed: u64) {
+test "aligned rings keep their corners in order, and gain points only on their edges" (seed: u64) {
   var rng = random.new(seed)
   (from, to) = (scribble(edit rng), scribble(edit rng))
   tracks = align(from, to)

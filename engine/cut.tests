@@ -69,7 +69,7 @@ test "a cut moves aside if it would leave three parts, or run along an edge" {
   expect left == plain(box(0.0, 0.0, 3.0, 8.0))
 }
 
-test "places with one center can't be told apart" {
+test "a piece isn't cut for places that have one center" {
   outer = Bounds.of(box(-1.0, -1.0, 3.0, 3.0))
   expect divide(plain(box(0.0, 0.0, 8.0, 8.0)), [outer, place(0.0, 0.0)]) is none
 }
@@ -80,7 +80,7 @@ test "places that overlap still get a part each, unless one all but covers the o
   expect (parts is not none) == is_cut
 }
 
-test "the parts fill the same area as the piece" (seed: u64) {
+test "the parts of a cut piece fill the same area as it did" (seed: u64) {
   var rng = random.new(seed)
   for piece in doodle(edit rng).pieces {
     places = List.filled_by(2 + rng.below(3), _ => Bounds.of(scribble(edit rng)))

@@ -27,7 +27,7 @@ test "each corner lands on its own, even in rings that cross or have no area" (s
   expect longest_move(turned(tween.at(0.0), degrees), tween.at(1.0)) is some(gap) and gap < 1e-9
 }
 
-test "one corner that's beyond the slack is enough to miss" {
+test "a shape doesn't land on another if one corner is beyond the slack" {
   var bent = left_arrow()
   bent[each(0..9)].y += 0.3
   expect laid(left(), solid([bent]), 0.0, 0.31) is not none

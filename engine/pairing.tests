@@ -17,7 +17,7 @@ test "a piece passes over a nearer one for one of its own size" {
   expect partners([square(0.0, 1.0), square(3.0, 8.0)], [square(0.0, 8.0)]) == [none, some(0)]
 }
 
-test "the best pair is given up if that's better for the rest" {
+test "the closest pair of pieces is given up if that's better for the others" {
   many = [square(0.0, 1.0), square(5.0, 1.0)]
   expect partners(many, [square(5.0, 1.0), square(10.0, 1.0)]) == [some(0), some(1)]
 }

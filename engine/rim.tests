@@ -11,7 +11,7 @@ fn dial(count: Size, unevenness: F64) -> List<Point> {
   })
 }
 
-test "there's room whenever each ring has a place within the slack" (seed: u64) {
+test "a rim has room whenever each ring has a place within the slack" (seed: u64) {
   var rng = random.new(seed)
   rings = List.filled_by(rng.below(40), _ => at(rng.float() * tau, 1.0 - rng.float().powi(4)))
   (spin, slack) = (at(rng.float() * tau, 0.93 + rng.float() * 0.14), rng.float() * 0.07)
@@ -19,7 +19,7 @@ test "there's room whenever each ring has a place within the slack" (seed: u64) 
   expect Rim.new(rings, places).has_room(spin, slack)
 }
 
-test "there's none if the rings are crowded together, though each has a place near it" {
+test "a rim has no room if its rings are crowded together, though each has a place near it" {
   spin = at(F64(each(-6..=6)) / 2.0)
   expect not Rim.new(dial(300, 0.1), dial(300, 0.0)).has_room(spin, 0.06)
   expect not Rim.new(dial(300, 0.0), dial(300, 0.1)).has_room(spin, 0.06)

@@ -3,13 +3,13 @@ import ./samples { box, doodle, round, solid }
 import ./screen { distance_to_ring, looks_like }
 import ./shapes { ring }
 
-test "points along an edge go, and corners stay" {
+test "simplifying drops points along an edge, and keeps corners" {
   dented = ring([(2.0, 0.01), (4.0, 0.0), (4.0, 4.0), (0.0, 4.0), (0.0, 1.0), (0.0, 0.0)])
   expect simplify(solid([dented]), 0.02) == solid([dented[1..4] + dented[5..]])
   expect simplify(solid([dented]), 0.0) == solid([dented[..4] + dented[5..]])
 }
 
-test "specks go, and a thin line stays" {
+test "simplifying drops specks, and keeps a thin line" {
   (speck, line) = (box(5.0, 5.0, 5.1, 5.1), box(0.0, 0.0, 20.0, 0.1))
   square = box(1.0, 1.0, 9.0, 9.0)
   icon = Icon { pieces: [Piece { outline: speck }, Piece { outline: square, holes: [speck] }] }
@@ -25,7 +25,9 @@ test "no point of a curve is left farther away than the slack" {
   expect circle.all(point => distance_to_ring(point, simple) <= slack)
 }
 
-test "the picture changes only within the slack, and flattening leads there" (seed: u64) {
+test "simplifying changes the picture only within the slack, and flattening leads there" (
+  seed: u64,
+) {
   var rng = random.new(seed)
   icon = doodle(edit rng)
   slack = rng.float() * rng.float() * 20.0

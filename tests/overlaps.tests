@@ -21,7 +21,7 @@ test "an × stays still as it gains or loses a badge" {
   expect frames(button, 0ms).all(frame => shows(frame, bars()))
 }
 
-test "one bar stays still while the other grows" {
+test "one bar of an × stays still while the other grows" {
   bar = Icon { pieces: [bars().pieces[each(0, 1)]] }
   button = clicked(bar, [(0ms, bars())], Options { turning: each(true, false) })
   expect frames(button, 0ms).all(frame => shows(frame, bar))

@@ -74,7 +74,7 @@ test "a body keeps its shape, however it's redirected among its copies" (
   }
 }
 
-test "rounded copies go on turning, and stay as alike as they were" (seed: u64) {
+test "a shape that's redirected among rounded copies keeps its proportions" (seed: u64) {
   var rng = random.new(seed)
   icon = [left(), check(), solid([round(12.0, 12.0, 9.0, 16, dent: 0.6)])][rng.below(3)]
   options = Options { max_points: icon.point_count() }
@@ -119,7 +119,9 @@ test "corners that only floating point tells apart don't stop a turn" (seed: u64
   }
 }
 
-test "a piece that turns alone keeps its detail, and the others change as ever" (seed: u64) {
+test "a piece that turns alone keeps its detail through clicks, while the others blend" (
+  seed: u64,
+) {
   var rng = random.new(seed)
   rough = Icon {
     pieces: [
@@ -169,7 +171,7 @@ test "a clock's hands turn back when their turn is taken back halfway" {
   expect shows(button.at(300ms), clock(67.5, 45.0))
 }
 
-test "they turn back whenever it's taken back" {
+test "a clock's hands turn back at whatever moment their turn is taken back" {
   ms = each(1..30) * 10
   clicks = [(0ms, clock(90.0, 180.0)), (ms * 1ms, clock(60.0, 0.0))]
   button = clicked(clock(60.0, 0.0), clicks, linear)

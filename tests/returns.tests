@@ -33,7 +33,7 @@ test "with quick returns off, the way back takes the whole duration" {
   expect is_square_at(button.at(90ms), 2.16) and stops_at(button, 360ms, a)
 }
 
-test "smooth easing is played in full over the shorter time" {
+test "a quick return plays smooth easing in full, over its shorter time" {
   button = clicked(a, [(0ms, b), (120ms, a)], Options { quick_returns: true })
   expect is_square_at(button.at(120ms), 4.22) and is_square_at(button.at(150ms), 3.56)
   expect is_square_at(button.at(180ms), 2.11) and stops_at(button, 240ms, a)
@@ -83,7 +83,7 @@ test "refused icons and repeated requests don't disturb a return" {
   expect stops_at(button, 500ms, b)
 }
 
-test "an icon that's only nearly the one before takes the usual duration" {
+test "a change to an icon that's only nearly the previous target takes the usual duration" {
   near = each(square(1e-9, 0.0), solid([box(0.0, 0.0, 6.0, 6.0), box(8.0, 8.0, 9.0, 9.0)]))
   expect stops_at(clicked(a, [(0ms, b), (60ms, near)], quick), 360ms, near)
 }
@@ -131,7 +131,7 @@ test "a return to an icon that wasn't reached adds what was left, up to the dura
   expect stops_at(clicked(a, [(0ms, b), (60ms, c), (back, b)], quick), end, b)
 }
 
-test "what's left counts the way that smooth easing hasn't covered yet" {
+test "a return to an icon that wasn't reached allows for the way that smooth easing had left" {
   // At 75ms, 27/32 of the way is left. At 225ms, a quarter of the time is left, and less of the
   // way.
   (turn, left) = each((75ms, 253_125us), (225ms, 75ms))
@@ -139,7 +139,7 @@ test "what's left counts the way that smooth easing hasn't covered yet" {
   expect stops_at(button, turn + 20ms + left, b)
 }
 
-test "an icon from two changes ago takes the usual duration" {
+test "going back to the target of two changes ago takes the usual duration" {
   expect stops_at(clicked(a, [(0ms, b), (60ms, c), (70ms, a)], quick), 370ms, a)
 }
 

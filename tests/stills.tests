@@ -49,7 +49,7 @@ test "with turning off, all of a menu slides, though two bars land where others 
   expect shows(button.at(150ms), slid(menu(), 0.0, 2.5))
 }
 
-test "with turning on, those two bars stay still" {
+test "with turning on, a menu that slides by its own spacing keeps two bars still" {
   button = clicked(menu(), [(0ms, slid(menu(), 0.0, 5.0))])
   expect frames(button, 0ms).all(frame => shows(frame, Icon { pieces: menu().pieces[1..] }))
 }

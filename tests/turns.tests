@@ -9,13 +9,13 @@ import ../engine/samples {
 import ../engine/screen { has_corner, matches }
 import ./buttons { clicked, linear }
 
-test "left turns a quarter clockwise to up" {
+test "a left arrow makes a quarter turn clockwise to point up" {
   halfway = clicked(left(), [(0ms, up())], linear).at(150ms)
   expect has_corner(halfway, 6.34, 6.34) and matches(halfway, turned(left(), 45.0))
   expect has_corner(clicked(left(), [(0ms, up())]).at(75ms), 4.24, 10.06)
 }
 
-test "left and right swing to and fro, at any limit and however they're listed" {
+test "left and right arrows swing to and fro, at any limit and however they're listed" {
   above = has_corner(clicked(left(), [(0ms, right())], linear).at(150ms), 12.0, 4.0)
   expected = turned(left(), if above { 90.0 } else { -90.0 })
   options = Options { ..linear, max_points: each(9, 1024) }
